@@ -1,0 +1,94 @@
+// What a written text sounds like: its spoken words and its marked pronunciations.
+import unicode
+
+// Two texts are said the same way if they have equal Speech.
+pub data Speech {
+  words: Text,                 // Brackets show which parts are marked, as in "this is [a]".
+  pronunciations: List<Text>,  // There's one for each pair of brackets, in order.
+}
+
+pub table SpeechError | message: Str {
+  bad_mark            | "a pronunciation is marked as [spelling|pronunciation], as in [a|sound]"
+  stray_brace         | "braces belong only around a slot in the script's text"
+  no_words            | "there are no words to say"
+}
+
+// Reads a text such as "This is [A|name]." The language is a code in lower case.
+pub fn Speech.read(written: Str, language: Str) -> Speech {
+  if written.has('{') or written.has('}') { fail SpeechError.stray_brace }
+
+  text = unicode.nfc(written)
+  var bracketed = "", pronunciations = List<Text>()
+  for index, piece in text.split('[').list() {
+    var plain = piece
+    if index > 0 {
+      (mark, some(after_mark)) = piece.cut(']') else fail SpeechError.bad_mark
+      (spelling, pronunciation) = read_mark(mark) else fail SpeechError.bad_mark
+      bracketed.add("[{small_letters(spelling, language)}]")
+      pronunciations.push(pronunciation)
+      plain = after_mark
+    }
+
+    if plain.has(']') or plain.has('|') { fail SpeechError.bad_mark }
+    bracketed.add(plain)
+  }
+
+  spaced = without_pauses(bracketed)
+  words = unicode.words(spaced).map(word => without_opening_capital(word, language))
+  if words.all(word => word == "?") { fail SpeechError.no_words }
+
+  Speech { words: words.join(" "), pronunciations }
+}
+
+// A pronunciation keeps its case, since notations such as X-SAMPA use it to tell sounds apart.
+fn read_mark(mark: Str) -> (Str, Str)? {
+  [spelling, pronunciation] = mark.split('|').map(half => unicode.trim(half)) else return none
+  if spelling.is_empty() or pronunciation.is_empty() { return none }
+  (spelling, pronunciation)
+}
+
+// Turns unspoken punctuation into spaces. Any sign that isn't named here is kept, as it may change
+// what's said: "c-a-t", "/a/", "2 + 2", "6 : 2", or the semicolon that ends a Greek question.
+fn without_pauses(text: Str) -> Text {
+  chars = text.char_list()
+  var spaced = ""
+  for at, char in chars {
+    follows_digit = chars.get(at - 1) is some(previous) and unicode.is_digit(previous)
+    precedes_digit = chars.get(at + 1) is some(next) and unicode.is_digit(next)
+    match char {
+      '.' if follows_digit or precedes_digit => spaced.push('.')  // In German, "3." is "third".
+      ',' if follows_digit and precedes_digit => spaced.push(',')
+      '.' | ',' | '!' | '¡' | '¿' | '…' | '—' | '。' | '、' | '，' | '！' => spaced.push(' ')
+      '"' | '“' | '”' | '„' | '«' | '»' => spaced.push(' ')
+      '?' | '？' => spaced.add(" ? ")
+      '’' => spaced.push('\'')
+      else => spaced.push_char(char)
+    }
+  }
+
+  spaced
+}
+
+// "Cat" is said like "cat", but "US" isn't "us", and a lone "A" may not be "a".
+fn without_opening_capital(word: Str, language: Str) -> Text {
+  [first, second, ..] = word.char_list() else return word
+  if not unicode.is_lower(second) { return word }
+  "{small_letter(first, language)}{word[first.utf8_size()..]}"
+}
+
+fn small_letters(text: Str, language: Str) -> Text {
+  var small = ""
+  for letter in text.chars { small.push_char(small_letter(letter, language)) }
+  small
+}
+
+fn small_letter(letter: Char, language: Str) -> Char {
+  match letter {
+    'I' if has_dotless_i(language) => 'ı'
+    'İ' if has_dotless_i(language) => 'i'
+    else => unicode.fold_char(letter)
+  }
+}
+
+// In Turkish and Azerbaijani, I and i are two different letters.
+fn has_dotless_i(language: Str) -> Bool { language.cut('-').0.cut('_').0 is "tr" | "az" }

@@ -1,0 +1,93 @@
+fn sound_alike(first: Str, second: Str, language: Str = "en") -> Bool {
+  Speech.read(first, language) == Speech.read(second, language)
+}
+
+expect Speech.read("Is [A|name] for [ a | /æ/ ]pple?", "en")
+  == Speech { words: "is [a] for [a]pple ?", pronunciations: ["name", "/æ/"] }
+
+test "an edit that can't be heard keeps the speech" {
+  (first, second) = each(
+    ("Well done!", "well   done."),
+    ("Say “cat”… now", "Say cat, now"),
+    ("Let’s go", "Let's\ngo"),
+    ("Quoi\u{a0}?", "Quoi?"),
+    ("Éléphant", "e\u{301}le\u{301}phant"),
+    ("1, 2, 3", "1 2 3"),
+    ("[A|name]", "[a|name]."),
+  )
+  expect sound_alike(first, second)
+}
+
+test "an edit that may be heard changes the speech" {
+  (first, second) = each(
+    ("A cat.", "A cat?"),
+    ("we're", "were"),
+    ("c-a-t", "cat"),
+    ("US", "us"),
+    ("1.5", "1 5"),
+    (".5", "5"),
+    ("3.", "3"),
+    ("1,000", "1, 000"),
+    ("-3", "3"),
+    ("2 + 2", "2 - 2"),
+    ("papá", "papa"),
+  )
+  expect not sound_alike(first, second)
+}
+
+test "a letter's name is never its sound" {
+  (first, second) = each(
+    ("[a|name]", "[a|sound]"),
+    ("[a|name]", "a"),
+    ("[a|name]", "[b|name]"),
+    ("[a|name] a", "a [a|name]"),
+    ("[a|name] [a|sound]", "[a|sound] [a|name]"),
+    ("[c|k]at", "[c|k] at"),
+    ("[s|S]", "[s|s]"),
+    ("A", "a"),
+    ("/a/", "a"),
+  )
+  expect not sound_alike(first, second)
+}
+
+test "Turkish has two letters where English has I" {
+  language = each("tr", "tr-tr", "az_az")
+  expect not sound_alike("[I|name]", "[i|name]", language)
+  expect sound_alike("[I|name] İl", "[ı|name] il", language)
+  expect sound_alike("[I|name]", "[i|name]", "en")
+}
+
+test "a malformed text is refused" {
+  mark = each("[a]", "[a|", "a|b", "a]", "[|b]", "[a| ]", "[a|b|c]", "[[a|b]|c]", "[a|b]]")
+  expect Speech.read(mark, "en") fails :bad_mark
+  expect Speech.read(`{number} cats`, "en") fails :stray_brace
+  expect Speech.read(each("", " … ", "?!"), "en") fails :no_words
+}
+
+type Pronunciation = name | sound
+type Letter = a | b
+
+fn spelled_out(letters: [(Letter, Pronunciation?)]) -> Text {
+  var text = "Say"
+  for (letter, mark) in letters {
+    text.add(if mark is some(marked) { " [{letter}|{marked}]" } else { " {letter}" })
+  }
+
+  text
+}
+
+test "changing any one letter or mark changes the speech" (
+  before: List<(Letter, Pronunciation?)>,
+  first: (Letter, Pronunciation?),
+  second: (Letter, Pronunciation?),
+  after: List<(Letter, Pronunciation?)>,
+) {
+  expect sound_alike(spelled_out(before + [first] + after), spelled_out(before + [second] + after))
+    == (first == second)
+}
+
+test "any text is refused, or keeps a pronunciation for each mark" (text: Text) {
+  speech = Speech.read(text, "en") catch _ { return }
+  expect speech.pronunciations.size == text.count("[")
+  expect speech.pronunciations.size == speech.words.count("]")
+}
