@@ -1,0 +1,40 @@
+// What the script asks for and what the studio has recorded, in terms that can be compared.
+import unicode
+import ./speech { Speech }
+
+// A character in one language. Its names are in lower case.
+pub data Role { character: Text, language: Text }
+
+// All that a take has to share with a line to be used for it.
+pub data Clip { role: Role, delivery: Text, speech: Speech }
+
+// A clip as someone wrote it down, which is how the reports show it.
+pub data Wording { character: Text, language: Text, delivery: Text, text: Text }
+
+// One place where the app plays a clip: a plain line, or one way to fill in a template.
+pub data Cue {
+  line: Text,
+  items: Text,  // What fills the template's slots, as in "animal=cat;number=2".
+  actor: Text,
+  wording: Wording,
+  clip: Clip,
+}
+
+pub type Status = approved | unreviewed | rejected
+
+pub data Take { file: Text, status: Status, wording: Wording, clip: Clip }
+
+pub fn Role.new(character: Str, language: Str) -> Role {
+  Role { character: unicode.name_key(character), language: unicode.name_key(language) }
+}
+
+pub fn Wording.clip(self) -> Clip {
+  role = Role(@character, @language)
+  Clip { role, delivery: unicode.name_key(@delivery), speech: Speech.read(@text, role.language) }
+}
+
+test "names are compared without their case" {
+  first = Wording { character: "Zoé", language: "fr-CA", delivery: "Calm", text: "Bravo !" }
+  second = Wording { character: "ZOE\u{301}", language: "fr-ca", delivery: "calm", text: "bravo" }
+  expect first.clip() == second.clip()
+}
