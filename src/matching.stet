@@ -1,5 +1,122 @@
 // Pairs the clips that the script needs with the takes in the log.
-import ./clips { Clip, Take }
+import ./clips { Clip, Cue, Status, Take }
+
+pub data Plan {
+  pairings: List<Pairing>,          // There's one for each cue, in the script's order.
+  to_record: Map<Clip, List<Cue>>,  // Each missing clip has the cues that are waiting for it.
+  unused: List<Unused>,
+}
+
+pub data Pairing { cue: Cue, reused: Take? }
+pub data Unused { logged: Take, reason: Reason }
+
+pub table Reason | label: Str {
+  rejected       | "rejected"
+  spare          | "another take was chosen"
+  obsolete       | "no line needs it"
+}
+
+spec fn can_reuse(logged: Take, cue: Cue) -> Bool {
+  logged.status is not :rejected
+    and logged.clip.speech.words == cue.clip.speech.words
+    and logged.clip.speech.pronunciations == cue.clip.speech.pronunciations
+    and logged.clip.role.character == cue.clip.role.character
+    and logged.clip.role.language == cue.clip.role.language
+    and logged.clip.delivery == cue.clip.delivery
+}
+
+pub fn plan(cues: [Cue], takes: [Take]) -> Plan {
+  // No cue is dropped.
+  claim result.pairings.size == cues.size
+  claim every at, pairing in result.pairings { pairing.cue == cues[at] }
+
+  // Each cue either has a logged take that fits it, or is waiting for a clip that's to be recorded.
+  claim every pairing in result.pairings {
+    if pairing.reused is some(logged) {
+      takes.has(logged) and can_reuse(logged, pairing.cue)
+    } else {
+      result.to_record.get(pairing.cue.clip) is some(waiting) and waiting.has(pairing.cue)
+    }
+  }
+
+  // Nobody records a clip that the script doesn't need, or that already has a usable take.
+  claim every clip, waiting in result.to_record {
+    waiting.size > 0 and every cue in waiting { cue.clip == clip and cues.has(cue) }
+  }
+
+  claim every logged in takes {
+    logged.status is :rejected or not result.to_record.has(logged.clip)
+  }
+
+  // Deleting the unused files silences no line, and every other file is in use.
+  claim every unused in result.unused { not is_played(unused.logged.file, result.pairings) }
+  claim every logged in takes {
+    is_played(logged.file, result.pairings)
+      or any unused in result.unused { unused.logged == logged }
+  }
+
+  pairings = pair(cues, takes)
+  Plan { to_record: missing_clips(pairings), unused: unused_takes(takes, pairings), pairings }
+}
+
+fn pair(cues: [Cue], takes: [Take]) -> List<Pairing> {
+  best = best_takes(takes)
+  cues.map(cue => Pairing {
+    cue,
+    reused: if best.get(cue.clip) is some(at) { takes[at] } else { none },
+  })
+}
+
+fn missing_clips(pairings: [Pairing]) -> Map<Clip, List<Cue>> {
+  claim every pairing in pairings {
+    pairing.reused is not none
+      or (result.get(pairing.cue.clip) is some(waiting) and waiting.has(pairing.cue))
+  }
+
+  var missing = Map<Clip, List<Cue>>()
+  for pairing in pairings {
+    if pairing.reused is none {
+      missing.get_or_insert(pairing.cue.clip, []).push(pairing.cue)
+    }
+  }
+
+  missing
+}
+
+spec fn is_played(file: Str, pairings: [Pairing]) -> Bool {
+  any pairing in pairings { pairing.reused is some(logged) and logged.file == file }
+}
+
+fn unused_takes(takes: [Take], pairings: [Pairing]) -> List<Unused> {
+  claim every unused in result { not is_played(unused.logged.file, pairings) }
+  claim every logged in takes {
+    is_played(logged.file, pairings) or any unused in result { unused.logged == logged }
+  }
+
+  var played_files = Set<Text>(), played_clips = Set<Clip>()
+  for at, pairing in pairings {
+    invariant every file: Text { played_files.has(file) == is_played(file, pairings[..at]) }
+
+    if pairing.reused is some(logged) {
+      _ = played_files.add(logged.file)
+      _ = played_clips.add(logged.clip)
+    }
+  }
+
+  var unused = List<Unused>()
+  for logged in takes {
+    if played_files.has(logged.file) { continue }
+    unused.push(Unused { logged, reason: why_unused(logged.status, played_clips.has(logged.clip)) })
+  }
+
+  unused
+}
+
+table why_unused(status: Status, is_clip_played: Bool) -> Reason {
+  :rejected | _     => :rejected
+  _         | true  => :spare
+  _         | false => :obsolete
+}
 
 // Whether the take at one position in the log is at least as good as the one at another.
 spec fn is_as_good(takes: [Take], at: Int, other: Int) -> Bool {

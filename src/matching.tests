@@ -42,3 +42,32 @@ test "takes that differ in any way don't compete" {
   takes = log_of(Sample.all.map(sample => (sample, Status.approved)))
   expect best_takes(takes).size == takes.size
 }
+
+fn script_of(samples: [Sample]) -> List<Cue> {
+  var cues = List<Cue>()
+  for at, sample in samples {
+    wording = sample.wording()
+    cues.push(Cue { line: "line-{at}", items: "", actor: "Ann", wording, clip: wording.clip() })
+  }
+
+  cues
+}
+
+test "a clip that many lines need is to be recorded once" {
+  cues = script_of([:letter_sound, :letter_name, :letter_sound])
+  made = plan(cues, log_of([(:letter_name, :approved), (:letter_sound, :rejected)]))
+  expect made.pairings.map(pairing => pairing.reused?.file else "") == ["", "0.wav", ""]
+  expect made.to_record.values() == [[cues[0], cues[2]]]
+}
+
+test "each unused take has its reason" {
+  takes = log_of([
+    (:letter_name, :approved),
+    (:letter_name, :approved),
+    (:letter_name, :rejected),
+    (:other_words, :approved),
+  ])
+  made = plan(script_of([:letter_name]), takes)
+  expect made.unused.map(unused => "{unused.logged.file} {unused.reason}")
+    == ["0.wav spare", "2.wav rejected", "3.wav obsolete"]
+}
