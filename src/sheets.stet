@@ -1,0 +1,79 @@
+// Reads a CSV file that people keep in a spreadsheet, and gathers the mistakes in its rows.
+import csv
+import unicode
+import ./clips { Clip, Wording }
+
+// What's wrong with the row that's being read.
+pub data Mistake { message: Text }
+
+// All that's wrong with a sheet. Each problem says where it is.
+pub data Invalid { problems: List<Text> }
+
+pub data Row {
+  number: Int,
+  cells: Map<Text, Text>,  // The cells that aren't blank, by their column's name in lower case.
+}
+
+pub fn Row.optional(self, column: Str) -> Text { @cells.get(column) else "" }
+
+pub fn Row.required(self, column: Str) -> Text {
+  @cells.get(column) else fail Mistake { message: "the {column} is blank" }
+}
+
+pub fn Row.wording(self) -> Wording {
+  Wording {
+    character: @required("character"),
+    language: @required("language"),
+    delivery: @optional("delivery"),
+    text: @required("text"),
+  }
+}
+
+pub fn read_clip(wording: Wording) -> Clip {
+  wording.clip() catch e {
+    fail Mistake { message: "in \"{wording.text}\": {e.message}" }
+  }
+}
+
+// Calls `handle` with each row that isn't blank. The sheet must have `columns`, and may have more.
+pub fn each_row(text: Str, columns: [Str], handle: fn(Row) fails Mistake) {
+  var problems = List<Text>()
+  {
+    var reader = open(text, columns)
+    while reader.next() {
+      row = current_row(reader)
+      if row.cells.is_empty() { continue }
+      handle(row) catch mistake { problems.push("row {row.number}: {mistake.message}") }
+    }
+  } catch csv.ParseError(e) {
+    problems.push("line {e.line}: {e.kind.message()}")
+  }
+
+  if not problems.is_empty() { fail Invalid { problems } }
+}
+
+fn open(text: Str, columns: [Str]) -> csv.Reader {
+  from text
+
+  // Only the header is asked, since the other rows may be full of the bars in pronunciation marks.
+  var reader = csv.named_reader(text, csv.guess_separator(text.trim_start().cut('\n').0))
+  reader.rename_columns(name => unicode.name_key(name))
+  missing = columns.filter(column => not reader.names.has(column))
+  if not missing.is_empty() {
+    fail Invalid { problems: missing.map(column => "the header has no \"{column}\" column") }
+  }
+
+  reader
+}
+
+fn current_row(reader: csv.Reader) -> Row {
+  var cells = Map<Text, Text>()
+  for at, cell in reader.row {
+    // A row may have been pasted from a recording list, which writes "-ing" as "'-ing".
+    unescaped = csv.unescape_formula(cell)
+    trimmed = unicode.trim(unescaped)
+    if not trimmed.is_empty() { cells[reader.names[at]] = trimmed }
+  }
+
+  Row { number: reader.row_number, cells }
+}

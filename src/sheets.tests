@@ -1,0 +1,28 @@
+fn texts_in(sheet: Str) -> List<Text> {
+  var texts = List<Text>()
+  each_row(sheet, ["id", "text"], row => texts.push(row.required("text")))
+  texts
+}
+
+test "a sheet is read however a spreadsheet saved it" {
+  sheet = each(
+    "id,text\n1,\"[a|x], [b|y]\"\n",
+    "\u{feff} Text ;ID;Notes\r\n [a|x], [b|y] ;1;fine\r\n;;\r\n",
+    "\nid\ttext\n\n1\t[a|x], [b|y]",
+  )
+  expect texts_in(sheet) == ["[a|x], [b|y]"]
+}
+
+expect texts_in("id,text\n1,'-ing\n2,'Tis\n") == ["-ing", "'Tis"]
+expect texts_in("id,text\n").is_empty()
+expect texts_in("id,txet\n") fails Invalid { problems: [`the header has no "text" column`] }
+
+test "every bad row is reported, by the number that a spreadsheet shows" {
+  expect texts_in("id,text\n1,\"two\nlines\"\n2,\n3,ok\n4, \n5,\"oops") fails Invalid {
+    problems: [
+      "row 3: the text is blank",
+      "row 5: the text is blank",
+      "line 7: a quote isn't closed",
+    ],
+  }
+}

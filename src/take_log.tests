@@ -1,0 +1,33 @@
+import ./sheets { Invalid }
+
+fn read_rows(rows: Str) -> List<Take> {
+  read("file,status,character,language,delivery,text\n{rows}")
+}
+
+test "takes are read in order" {
+  takes = read_rows("b.wav,Approved,Owl,en,calm,Hello!\na.wav, REJECTED ,Owl,en,,[A|name]")
+  expect takes.map(logged => "{logged.file} {logged.status} {logged.clip.speech.words}")
+    == ["b.wav approved hello", "a.wav rejected [a]"]
+}
+
+test "a status is never guessed" {
+  expect read_rows("a.wav,rejcted,Owl,en,,Hi\nb.wav,,Owl,en,,Hi") fails Invalid {
+    problems: [
+      `row 2: the status "rejcted" isn't approved, unreviewed or rejected`,
+      "row 3: the status is blank",
+    ],
+  }
+}
+
+test "a rejected file can't be approved by another row" {
+  again = each("owl/a.wav", "Owl/A.WAV", "./owl//a.wav", `owl\a.wav`)
+  expect read_rows("{again},approved,Owl,en,,Hi\nowl/a.wav,rejected,Owl,en,,Hi") fails Invalid {
+    problems: [`row 3: the file "owl/a.wav" is already logged in row 2`],
+  }
+}
+
+test "a take can't be a template" {
+  expect read_rows(`a.wav,approved,Owl,en,,{number}`) fails Invalid {
+    problems: [`row 2: in "{number}": braces belong only around a slot in the script's text`],
+  }
+}
