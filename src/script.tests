@@ -1,0 +1,31 @@
+import ./sheets { Invalid }
+
+fn read_rows(rows: Str) -> List<Cue> {
+  lists = WordLists.read("list,language,item,text,sound\nletter,en,a,A,[a|æ]\nletter,en,b,B,[b|b]")
+  cast = Cast.read("character,language,actor\nOwl,en,Ann\nOwl,es,Inés")
+  read("line,character,language,delivery,text\n{rows}", lists, cast)
+}
+
+test "a line has a cue in each language, for that language's actor" {
+  cues = read_rows("hi,Owl,en,warm,Hello!\nhi,owl,ES,warm,¡Hola!")
+  expect cues.map(cue => "{cue.line} {cue.actor} {cue.clip.delivery} {cue.wording.text}")
+    == ["hi Ann warm Hello!", "hi Inés warm ¡Hola!"]
+}
+
+test "a slot can be in a mark, or bring its own" {
+  cues = read_rows(`says,Owl,en,,[{letter}|name] says {letter.sound}`)
+  expect cues.map(cue => cue.items) == ["letter=a", "letter=b"]
+  expect cues.map(cue => cue.clip.speech.pronunciations.join(" ")) == ["name æ", "name b"]
+}
+
+test "a line that can't be recorded is refused, and not skipped" {
+  expect read_rows(
+    "hi,Owl,en,,Hi\nhi,Owl,EN,,Ho\nbye,Olw,en,,Bye\na,Owl,en,,[\{letter}]"
+  ) fails Invalid {
+    problems: [
+      `row 3: the line "hi" is already in row 2`,
+      "row 4: nobody is cast as Olw in en",
+      `row 5: in "[A]": a pronunciation is marked as [spelling|pronunciation], as in [a|sound]`,
+    ],
+  }
+}
