@@ -1,0 +1,50 @@
+import ./cast { Cast }
+import ./script
+import ./take_log
+import ./word_lists { WordLists }
+
+const log_header = "file,status,character,language,delivery,text\n"
+
+fn plan_of(script_rows: Str, log: Str = log_header) -> Plan {
+  voices = Cast.read("character,language,actor\nOwl,en,Ann\nFox,en,Ann\nHen,en,Bo")
+  cues = script.read("line,character,language,delivery,text\n{script_rows}", WordLists {}, voices)
+  matching.plan(cues, take_log.read(log))
+}
+
+test "the reports of a small plan" {
+  plan = plan_of(
+    "hi,Hen,en,,Hello!\nwin,Owl,en,,Well done!\nbye,Fox,en,sad,Bye\nend,Owl,en,,well done.",
+    log_header + "1.wav,unreviewed,Hen,en,,hello\n2.wav,rejected,Owl,en,,Well done",
+  )
+
+  expect render(plan, ["Ann", "Bo"]) == [
+    Report {
+      name: "audio-map.csv",
+      contents: map_header + "hi,,1.wav,unreviewed,Hen,en,,Hello!\n",
+    },
+    Report {
+      name: "unused-takes.csv",
+      contents: unused_header + "2.wav,rejected,Owl,en,,Well done\n",
+    },
+    Report {
+      name: "record-ann.csv",
+      contents: list_header + ",,Fox,en,sad,Bye,bye\n,,Owl,en,,Well done!,win / end\n",
+    },
+    Report { name: "record-bo.csv", contents: list_header },
+  ]
+  expect summary(plan, ["Ann", "Bo"])
+    == "3 clips needed: 1 reused, 2 to record\n  Ann: 2\n  Bo: 0\n1 take unused"
+}
+
+test "a spreadsheet won't run a line as a formula" {
+  expect recording_list(plan_of("a,Owl,en,,-ing"), "Ann").contents.contains("'-ing")
+}
+
+test "a list that's filled in and logged leaves nothing to record" {
+  text = each("-ing", "= 4", "1/2", "3-1", "007", "True", "'Tis", `"Say ""hi"", +1"`, "[é|name]")
+  row = "a,Owl,en,,{text}"
+  list = recording_list(plan_of(row), "Ann").contents
+  filled_in: List<csv.Change> = [:set(2, 0, "new.wav"), :set(2, 1, "approved")]
+  log = csv.with_changes(list, csv.Writer.for_programs(','), filled_in)
+  expect plan_of(row, log).to_record.is_empty()
+}
