@@ -24,6 +24,15 @@ pub fn render(plan: Plan, actors: [Text]) -> List<Report> {
   reports
 }
 
+// Returns how a report with this name begins, or none if no report has such a name.
+pub fn header_for(name: Str) -> Text? {
+  if name == map_name { return map_header }
+  if name == unused_name { return unused_header }
+
+  actor = try (try name.strip_prefix(list_prefix)).strip_suffix(".csv")
+  if actor == cast.slug(actor) { list_header } else { none }
+}
+
 pub fn summary(plan: Plan, actors: [Text]) -> Text {
   reused = Set.of(plan.pairings.filter_map(pairing => pairing.reused?.file)).size
   needed = (reused + plan.to_record.size).with_noun("clip", "clips")

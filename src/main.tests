@@ -1,0 +1,73 @@
+// These tests run the real main on a simulated machine.
+import server/scenarios {
+  CommandResult, check_all_or_nothing, check_concurrent, read_file, run_command, write_file,
+}
+
+const script_header = "line,character,language,delivery,text\n"
+const log_header = "file,status,character,language,delivery,text\n"
+const command = "--script script --takes takes --cast cast --out plan"
+const after_recasting = "--script rewrite --takes takes --cast recast --out plan"
+
+fn with_tool(scene: fn()) {
+  scenarios.run(main, autostart: false, () => {
+    write_file("script", script_header + "hi,Owl,en,,Hello!\nbye,Owl,en,,Bye!")
+    write_file("rewrite", script_header + "hi,Owl,en,,Hi!")
+    write_file("takes", log_header + "1.wav,approved,Owl,en,,Hello")
+    write_file("cast", "character,language,actor\nOwl,en,Ann")
+    write_file("recast", "character,language,actor\nOwl,en,Bo")
+    scene()
+  })
+}
+
+fn refusal(exit_code: u8, message: Str) -> CommandResult {
+  CommandResult { exit_code, stderr: "still-to-record: {message}\n" }
+}
+
+test "a new plan replaces all of the old one" with scenarios {
+  with_tool(() => {
+    expect run_command(command) == CommandResult {
+      stdout: "2 clips needed: 1 reused, 1 to record\n  Ann: 1\n0 takes unused\n",
+    }
+
+    expect read_file("plan/record-ann.csv") is some(list) and list.ends_with(",Bye!,bye\n")
+
+    expect run_command(after_recasting).exit_code == 0
+    expect read_file("plan/record-ann.csv") is none
+    expect read_file("plan/record-bo.csv") is not none
+  })
+}
+
+test "a sheet that's wrong or missing leaves the old plan" with scenarios {
+  with_tool(() => {
+    expect run_command(command).exit_code == 0
+    old_map = read_file("plan/audio-map.csv")
+    write_file("takes", log_header + "1.wav,,Owl,en,,Hello")
+    expect run_command(command) == refusal(1, "takes: row 2: the status is blank")
+    expect run_command(command + " --lists x") == refusal(2, "x: no such file or folder")
+    expect read_file("plan/audio-map.csv") == old_map
+  })
+}
+
+test "a folder with other files in it isn't replaced" with scenarios {
+  name = each("1.wav", "audio-map.csv", "record-deals.csv", "audio/1.wav")
+  with_tool(() => {
+    write_file("plan/{name}", "mine")
+    expect run_command(command)
+      == refusal(2, "won't replace plan: \"{name.cut('/').0}\" isn't a report, so move it first")
+    expect read_file("plan/{name}") == "mine"
+  })
+}
+
+test "whatever fails, the plan is the old one or the new one" with scenarios {
+  with_tool(() => {
+    expect run_command(command).exit_code == 0
+    check_all_or_nothing(after_recasting)
+  })
+}
+
+test "two runs at once act as if one ran after the other" with scenarios {
+  with_tool(() => {
+    expect run_command(command).exit_code == 0
+    check_concurrent(command, after_recasting, busy: ["busy"])
+  })
+}

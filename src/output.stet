@@ -1,0 +1,44 @@
+// Saves the reports. The whole folder is replaced in one step, so that it never mixes two plans or
+// keeps the list of an actor who has left.
+import file_trees
+import io
+import system
+import ./reports { Report }
+
+// The folder holds something that replacing it would destroy.
+pub data ForeignFile { name: Text }
+
+pub fn save(folder: Path, files: [Report]) {
+  claim before file_trees.save_tree_with(_, _, _) { foreign_file returned none }
+
+  if foreign_file(folder) is some(name) { fail ForeignFile { name } }
+
+  options = system.TreeOptions {
+    max_total_bytes: Size.largest(),
+    mode: 0o666,
+    replace_target: true,
+  }
+
+  file_trees.save_tree_with(folder, options, (edit tree) => {
+    for file in files { tree.add_file(file.name, add => add(file.contents)) }
+  })
+}
+
+fn foreign_file(folder: Path) -> Text? {
+  entries = io.list(folder) catch io.Error { reason: :missing, .. } { return none }
+  entries.first_where(entry => not is_replaceable(folder, entry))?.name
+}
+
+fn is_replaceable(folder: Path, entry: io.Entry) -> Bool {
+  if entry.stat.kind is not :file { return false }
+  if entry.name == ".DS_Store" { return true }  // A Mac leaves this in a folder that it has shown.
+
+  header = reports.header_for(entry.name) else return false
+
+  // Another run may have just replaced the folder.
+  contents = io.read("{folder}/{entry.name}") catch io.Error { reason: :missing, .. } {
+    return true
+  }
+
+  contents.starts_with(header)
+}
