@@ -28,8 +28,21 @@ Options is cli.Cli { out as "--out DIR" }
 // Why a run stopped, with what to tell the user.
 type Failure = bad_sheet(List<Text>) | cant_start(Text) | cant_save(Text)
 
-fn read_sheet<T: Owned>(file: cli.File, parse: fn(Str) -> T fails sheets.Invalid) -> T {
-  text = io.read_text(file.path()) catch e { fail Failure.cant_start("{e.unquoted()}") }
+fn read_input(file: cli.File, out: cli.File) -> Text {
+  // A report can be a valid input, as the map is a valid script, and saving would then destroy it.
+  if output.holds(out.path(), file.path()) {
+    fail Failure.cant_start("{file.text()} is an input, so it can't be in --out")
+  }
+
+  io.read_text(file.path())
+}
+
+fn read_sheet<T: Owned>(
+  file: cli.File,
+  out: cli.File,
+  parse: fn(Str) -> T fails sheets.Invalid,
+) -> T {
+  text = read_input(file, out) catch io.Error(e) { fail Failure.cant_start("{e.unquoted()}") }
   parse(text) catch invalid {
     fail Failure.bad_sheet(invalid.problems.map(problem => "{file.text()}: {problem}"))
   }
@@ -39,28 +52,29 @@ fn save(out: cli.File, files: [reports.Report]) {
   output.save(out.path(), files) catch e {
     fail match e {
       output.ForeignFile(file) => Failure.cant_start(
-        "won't replace {out.text()}: \"{file.name}\" isn't a report, so move it first"
+        "won't replace {out.text()}: \"{file.name}\" isn't a report or has been edited, so move it first"
       )
       io.Error(cause) => Failure.cant_save("{cause.unquoted()}")
-      error.Error(cause) => Failure.cant_save("{cause}")
+      error.Error(cause) => Failure.cant_save("{out.text()}: {cause}")
     }
   }
 }
 
 fn run(options: Options) {
-  voices = read_sheet(options.cast, text => Cast.read(text))
+  out = options.out
+  voices = read_sheet(options.cast, out, text => Cast.read(text))
   lists = if options.lists is some(file) {
-    read_sheet(file, text => WordLists.read(text))
+    read_sheet(file, out, text => WordLists.read(text))
   } else {
     WordLists {}
   }
 
-  cues = read_sheet(options.script, text => script.read(text, lists, voices))
-  takes = read_sheet(options.takes, text => take_log.read(text))
+  cues = read_sheet(options.script, out, text => script.read(text, lists, voices))
+  takes = read_sheet(options.takes, out, text => take_log.read(text))
 
   plan = matching.plan(cues, takes)
   actors = voices.actors()
-  save(options.out, reports.render(plan, actors))
+  save(out, reports.render(plan, actors))
   for line in reports.summary(plan, actors).lines() {
     Console.print(printf.replace_control_chars(line))
   }

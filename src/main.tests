@@ -48,13 +48,35 @@ test "a sheet that's wrong or missing leaves the old plan" with scenarios {
   })
 }
 
+fn in_the_way(name: Str) -> CommandResult {
+  refusal(2, "won't replace plan: \"{name}\" isn't a report or has been edited, so move it first")
+}
+
 test "a folder with other files in it isn't replaced" with scenarios {
   name = each("1.wav", "audio-map.csv", "record-deals.csv", "audio/1.wav")
   with_tool(() => {
     write_file("plan/{name}", "mine")
-    expect run_command(command)
-      == refusal(2, "won't replace plan: \"{name.cut('/').0}\" isn't a report, so move it first")
+    expect run_command(command) == in_the_way(name.cut('/').0)
     expect read_file("plan/{name}") == "mine"
+  })
+}
+
+test "a recording list in which takes were logged isn't replaced" with scenarios {
+  with_tool(() => {
+    expect run_command(command).exit_code == 0
+    list = read_file("plan/record-ann.csv") else panic("Ann is in the cast")
+    filled_in = list.replace("\n,,", "\n2.wav,,")
+    write_file("plan/record-ann.csv", filled_in)
+    expect run_command(command) == in_the_way("record-ann.csv")
+    expect read_file("plan/record-ann.csv") == filled_in
+  })
+}
+
+test "an input is never replaced" with scenarios {
+  with_tool(() => {
+    expect run_command(command).exit_code == 0
+    expect run_command("--script plan/audio-map.csv --takes takes --cast cast --out plan")
+      == refusal(2, "plan/audio-map.csv is an input, so it can't be in --out")
   })
 }
 

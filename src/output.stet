@@ -24,21 +24,28 @@ pub fn save(folder: Path, files: [Report]) {
   })
 }
 
+pub fn holds(folder: Path, file: Path) -> Bool {
+  entries_in(folder).any(entry => io.is_same_file("{folder}/{entry.name}", file))
+}
+
+fn entries_in(folder: Path) -> List<io.Entry> {
+  io.list(folder) catch io.Error { reason: :missing, .. } { [] }
+}
+
 fn foreign_file(folder: Path) -> Text? {
-  entries = io.list(folder) catch io.Error { reason: :missing, .. } { return none }
-  entries.first_where(entry => not is_replaceable(folder, entry))?.name
+  entries_in(folder).first_where(entry => not is_replaceable(folder, entry))?.name
 }
 
 fn is_replaceable(folder: Path, entry: io.Entry) -> Bool {
   if entry.stat.kind is not :file { return false }
   if entry.name == ".DS_Store" { return true }  // A Mac leaves this in a folder that it has shown.
 
-  header = reports.header_for(entry.name) else return false
+  if reports.header_for(entry.name) is none { return false }
 
   // Another run may have just replaced the folder.
   contents = io.read("{folder}/{entry.name}") catch io.Error { reason: :missing, .. } {
     return true
   }
 
-  contents.starts_with(header)
+  reports.is_untouched(entry.name, contents)
 }

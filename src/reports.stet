@@ -33,6 +33,17 @@ pub fn header_for(name: Str) -> Text? {
   if actor == cast.slug(actor) { list_header } else { none }
 }
 
+// Whether a file is a report that still has its columns, and in which nobody has logged a take.
+pub fn is_untouched(name: Str, contents: [u8]) -> Bool {
+  header = header_for(name) else return false
+  text = contents.utf8() else return false
+  body = text.strip_prefix(header) else return false
+  if header != list_header { return true }
+
+  rows = csv.rows(body, ',') catch _ { return false }
+  rows.all(row => row is ["", "", ..])
+}
+
 pub fn summary(plan: Plan, actors: [Text]) -> Text {
   reused = Set.of(plan.pairings.filter_map(pairing => pairing.reused?.file)).size
   needed = (reused + plan.to_record.size).with_noun("clip", "clips")
