@@ -1,4 +1,5 @@
 // These tests run the real main on a simulated machine.
+import csv
 import server/scenarios {
   CommandResult, check_all_or_nothing, check_concurrent, read_file, run_command, write_file,
 }
@@ -91,5 +92,97 @@ test "two runs at once act as if one ran after the other" with scenarios {
   with_tool(() => {
     expect run_command(command).exit_code == 0
     check_concurrent(command, after_recasting, busy: ["busy"])
+  })
+}
+
+// The rest of this file compares every report with a slow model that's written from the spec.
+// Samples are the same clip if they have the same number.
+table Sample      | clip: Int | actor: Str | cells: Str {
+  other_character | 0         | "bo"       | "Fox,en,,Say [a|name]"
+  letter_name     | 1         | "ann"      | "Owl,en,,Say [a|name]"
+  retyped         | 1         | "ann"      | "OWL,EN,,say  [A|name]!"
+  letter_sound    | 2         | "ann"      | "Owl,en,,Say [a|sound]"
+  unmarked        | 3         | "ann"      | "Owl,en,,Say a"
+  other_words     | 4         | "ann"      | "Owl,en,,Find [a|name]"
+  other_delivery  | 5         | "ann"      | "Owl,en,slow,Say [a|name]"
+  other_language  | 6         | "bo"       | "Owl,es,,Say [a|name]"
+}
+
+type Verdict = approved | unreviewed | rejected
+data Logged { sample: Sample, verdict: Verdict }
+data Model { lines: List<Sample>, log: List<Logged> }
+
+fn Model.chosen(self, sample: Sample) -> Int? {
+  @log.find_last_where(logged => logged.sample.clip == sample.clip and logged.verdict is :approved)
+    else @log.find_last_where(
+      logged => logged.sample.clip == sample.clip and logged.verdict is :unreviewed
+    )
+}
+
+fn Model.map_rows(self) -> List<Text> {
+  var rows = List<Text>()
+  for line, sample in @lines {
+    if @chosen(sample) is some(at) {
+      rows.push("L{line},,{at}.wav,{@log[at].verdict},{sample.cells}")
+    }
+  }
+
+  rows
+}
+
+fn Model.unused_rows(self) -> List<Text> {
+  var rows = List<Text>()
+  for at, logged in @log {
+    is_needed = @lines.any(sample => sample.clip == logged.sample.clip)
+    if is_needed and @chosen(logged.sample) == at { continue }
+    reason = if logged.verdict is :rejected {
+      "rejected"
+    } else if is_needed {
+      "another take was chosen"
+    } else {
+      "no line needs it"
+    }
+
+    rows.push("{at}.wav,{reason},{logged.sample.cells}")
+  }
+
+  rows
+}
+
+fn Model.list_rows(self, actor: Str) -> List<Text> {
+  var rows = List<Text>()
+  for line, sample in @lines {
+    sharing = List.filled_by(@lines.size, at => at).filter(at => @lines[at].clip == sample.clip)
+    if sample.actor == actor and @chosen(sample) is none and sharing[0] == line {
+      rows.push(",,{sample.cells},{sharing.map(at => "L{at}").join(" / ")}")
+    }
+  }
+
+  rows
+}
+
+fn Model.write_sheets(self) {
+  var lines: Text = script_header, log: Text = log_header
+  for at, sample in @lines { lines.add("L{at},{sample.cells}\n") }
+  for at, logged in @log { log.add("{at}.wav,{logged.verdict},{logged.sample.cells}\n") }
+  write_file("script", lines)
+  write_file("takes", log)
+  write_file("cast", "character,language,actor\nOwl,en,Ann\nOwl,es,Bo\nFox,en,Bo")
+}
+
+fn saved_rows(name: Str) -> List<Text> {
+  text = read_file("plan/{name}") else panic("every report is written")
+  csv.rows(text, ',')[1..].map(row => row.join(","))
+}
+
+test "the reports match a simple model" (model: Model) with scenarios {
+  with_tool(() => {
+    model.write_sheets()
+    expect run_command(command).exit_code == 0
+    expect saved_rows("audio-map.csv") == model.map_rows()
+    expect saved_rows("unused-takes.csv") == model.unused_rows()
+    for actor in ["ann", "bo"] {
+      expect saved_rows("record-{actor}.csv").sorted() == model.list_rows(actor).sorted()
+    }
   })
 }

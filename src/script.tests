@@ -29,3 +29,26 @@ test "a line that can't be recorded is refused, and not skipped" {
     ],
   }
 }
+
+table Token  | text: Str {
+  open_slot  | `{`
+  close_slot | `}`
+  open_mark  | "["
+  close_mark | "]"
+  bar        | "|"
+  letter     | "letter"
+  column     | ".sound"
+  agreement  | " by "
+  tag        | "#"
+  accent     | "É"
+  quote      | `"`
+}
+
+test "a garbled line is refused or expanded, and never dropped" (tokens: List<Token>) {
+  cues = read_rows("a,Owl,en,," + tokens.map(token => token.text).join("")) catch invalid {
+    expect invalid.problems.size == 1
+    return
+  }
+
+  expect not cues.is_empty()
+}
