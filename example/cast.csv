@@ -1,0 +1,4 @@
+character,language,actor
+Owl,en,Ann Lee
+Fox,en,Ben Okafor
+Owl,es,Inés Ruiz

@@ -1,0 +1,18 @@
+#!/bin/sh
+# Runs the built program on the example, and again once the actors have recorded their lists.
+set -eu
+here=$(dirname "$0")
+cp "$here"/../example/*.csv .
+
+run() {
+  "$PROGRAM" --script script.csv --takes takes.csv --cast cast.csv --lists lists.csv --out plan
+}
+
+run > summary
+grep -qx '14 clips needed: 7 reused, 7 to record' summary
+diff "$here/expected" plan
+
+awk 'FNR > 1 { sub(/^[^,]*,[^,]*/, "new-" NR ".wav,approved"); sub(/,[^,]*$/, ""); print }' \
+  plan/record-*.csv >> takes.csv
+run > summary
+grep -qx '14 clips needed: 14 reused, 0 to record' summary

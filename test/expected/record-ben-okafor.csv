@@ -1,0 +1,2 @@
+﻿file,status,character,language,delivery,text,lines
+"","","Fox","en","slow","[A|sound]","letter-sound"

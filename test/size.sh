@@ -1,0 +1,31 @@
+#!/bin/sh
+# Runs the built program on far more than an app would have: a template of 100,000 clips, one clip
+# that 50,000 lines share, and 100,000 takes.
+set -eu
+
+printf 'character,language,actor\nOwl,en,Ann\n' > cast.csv
+awk 'BEGIN {
+  print "list,language,item,text" > "lists.csv"
+  for (n = 0; n < 1000; n++) print "number,en," n "," n > "lists.csv"
+  for (a = 0; a < 100; a++) print "animal,en," a ",beast" a > "lists.csv"
+
+  print "line,character,language,delivery,text" > "script.csv"
+  print "count,Owl,en,,I see {number} {animal} here!" > "script.csv"
+  for (n = 0; n < 50000; n++) print "praise" n ",Owl,en,,Well done!" > "script.csv"
+
+  print "file,status,character,language,delivery,text" > "takes.csv"
+  for (n = 0; n < 1000; n++) for (a = 0; a < 100; a++) {
+    status = n % 2 ? "approved" : "rejected"
+    print n "-" a ".wav," status ",Owl,en,,I see " n " beast" a " here." > "takes.csv"
+  }
+}'
+
+"$PROGRAM" --script script.csv --takes takes.csv --cast cast.csv --lists lists.csv --out plan > summary
+diff - summary <<'END'
+100,001 clips needed: 50,000 reused, 50,001 to record
+  Ann: 50,001
+50,000 takes unused
+END
+[ "$(wc -l < plan/audio-map.csv)" -eq 50001 ]
+[ "$(wc -l < plan/record-ann.csv)" -eq 50002 ]
+[ "$(wc -l < plan/unused-takes.csv)" -eq 50001 ]
