@@ -30,11 +30,10 @@ pub fn Speech.read(written: Str, language: Str) -> Speech {
     }
 
     if plain.has(']') or plain.has('|') { fail SpeechError.bad_mark }
-    bracketed.add(plain)
+    bracketed.add(without_pauses(plain))
   }
 
-  spaced = without_pauses(bracketed)
-  words = unicode.words(spaced).map(word => without_opening_capital(word, language))
+  words = unicode.words(bracketed).map(word => without_opening_capital(word, language))
   if words.all(word => word == "?") { fail SpeechError.no_words }
 
   Speech { words: words.join(" "), pronunciations }

@@ -50,6 +50,8 @@ test "a letter's name is never its sound" {
   expect not sound_alike(first, second)
 }
 
+test "punctuation is spoken when it's marked" { expect not sound_alike("[!|name]", "[,|name]") }
+
 test "Turkish has two letters where English has I" {
   language = each("tr", "tr-tr", "az_az")
   expect not sound_alike("[I|name]", "[i|name]", language)
