@@ -14,3 +14,17 @@
 5. No line is left silent: every clip that the script expands to is in the map or on a recording list.
 6. A take is called unused exactly when the map doesn't use it.
 7. A run never destroys my other files, and never leaves half of a new plan beside half of an old one.
+
+## Other rules
+- The punctuation that's ignored is full stops, commas, exclamation marks, ¿, ellipses, long dashes and double quotes. Any other sign counts, so "c-a-t" isn't "cat". So does a full stop beside a digit, a comma between digits, and anything in a mark.
+- Outside a mark, a capital is ignored only if it opens a word and a small letter follows it. So "A" isn't "a", and "US" isn't "us". In a mark, the spelling's case is ignored, but the pronunciation's counts.
+- Numbers aren't spelled out, so "2" isn't "two".
+- Case is ignored in the names of characters, languages, deliveries, actors, lists and columns, and in statuses. It counts in the ids of lines and items.
+- A line's id may appear once in each language, and an item once in each list and language. An item's id can't have a semicolon.
+- A file may be logged once, however its case or slashes are written. The audio files are never opened, so a missing one isn't noticed.
+- A blank or unknown status, or a blank cell that a slot needs, is a mistake and is never guessed.
+- Sheets are read in the order cast, lists, script, takes. The first that has mistakes stops the run, and nothing is written.
+- Cells may be separated by commas, semicolons or tabs.
+- Every actor in the cast gets a list, even an empty one. It's sorted by language, character and delivery, and then follows the script. Two actors whose names would give the same file name are refused.
+- A recording list is for a spreadsheet, so a cell such as "-ing" gets a ' before it, which is dropped again when it's read. The other two reports are for programs, and their cells are unaltered.
+- `--out` can't be a link or hold an input, and the folder above it has to exist. A .DS_Store in it is dropped.
