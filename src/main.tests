@@ -54,7 +54,15 @@ fn in_the_way(name: Str) -> CommandResult {
 }
 
 test "a folder with other files in it isn't replaced" with scenarios {
-  name = each("1.wav", "audio-map.csv", "record-deals.csv", "audio/1.wav")
+  name = each(
+    "1.wav",
+    "audio-map.csv",
+    "unused-takes.csv",
+    "record-deals.csv",
+    "audio/1.wav",
+    ".DS_Store/1.wav",
+    "audio-map.csv/1.wav",
+  )
   with_tool(() => {
     write_file("plan/{name}", "mine")
     expect run_command(command) == in_the_way(name.cut('/').0)
@@ -62,11 +70,42 @@ test "a folder with other files in it isn't replaced" with scenarios {
   })
 }
 
-test "a recording list in which takes were logged isn't replaced" with scenarios {
+test "a copy of a report under another name isn't replaced" with scenarios {
+  name = each("record-ann copy.csv", "record-Ann2.csv", "record-ann.csv.bak", "ann.csv")
   with_tool(() => {
     expect run_command(command).exit_code == 0
     list = read_file("plan/record-ann.csv") else panic("Ann is in the cast")
-    filled_in = list.replace("\n,,", "\n2.wav,,")
+    write_file("plan/{name}", list)
+    expect run_command(command) == in_the_way(name)
+    expect read_file("plan/{name}") == list
+  })
+}
+
+test "the file that a Mac leaves in the folder is dropped" with scenarios {
+  with_tool(() => {
+    write_file("plan/.DS_Store", "icons")
+    expect run_command(command).exit_code == 0
+    expect read_file("plan/.DS_Store") is none
+  })
+}
+
+test "a file isn't replaced by the folder" with scenarios {
+  with_tool(() => {
+    write_file("plan", "mine")
+    expect run_command(command).exit_code == 2
+    expect read_file("plan") == "mine"
+  })
+}
+
+test "a recording list in which takes were logged isn't replaced" with scenarios {
+  (file, status) = each(("2.wav", ""), ("", "approved"), ("2.wav", "rejected"))
+  row = each(2, 3)
+  with_tool(() => {
+    write_file("takes", log_header)
+    expect run_command(command).exit_code == 0
+    list = read_file("plan/record-ann.csv") else panic("Ann is in the cast")
+    changes: List<csv.Change> = [:set(row, 0, file), :set(row, 1, status)]
+    filled_in = csv.with_changes(list, csv.Writer.for_programs(','), changes)
     write_file("plan/record-ann.csv", filled_in)
     expect run_command(command) == in_the_way("record-ann.csv")
     expect read_file("plan/record-ann.csv") == filled_in
@@ -74,9 +113,16 @@ test "a recording list in which takes were logged isn't replaced" with scenarios
 }
 
 test "an input is never replaced" with scenarios {
+  inputs = each(
+    "--script plan/audio-map.csv --takes takes --cast cast",
+    "--script script --takes plan/audio-map.csv --cast cast",
+    "--script script --takes takes --cast plan/audio-map.csv",
+    "--script script --takes takes --cast cast --lists plan/audio-map.csv",
+  )
+
   with_tool(() => {
     expect run_command(command).exit_code == 0
-    expect run_command("--script plan/audio-map.csv --takes takes --cast cast --out plan")
+    expect run_command("{inputs} --out plan")
       == refusal(2, "plan/audio-map.csv is an input, so it can't be in --out")
   })
 }

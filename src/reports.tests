@@ -48,3 +48,16 @@ test "a list that's filled in and logged leaves nothing to record" {
   log = csv.with_changes(list, csv.Writer.for_programs(','), filled_in)
   expect plan_of(row, log).to_record.is_empty()
 }
+
+test "a list that can't be read may have takes in it" {
+  row = ",,Owl,en,,Hi,a\n"
+  expect is_untouched("record-ann.csv", list_header + row)
+  expect not is_untouched("record-ann.csv", list_header + row + "\"1.wav")
+  expect not is_untouched("record-ann.csv", concat([list_header, row, [0xe9]]))
+  expect not is_untouched("record-ann.csv", (list_header + row).replace(",", ";"))
+  expect not is_untouched("notes.csv", list_header + row)
+}
+
+test "the next run knows any actor's list for a report" (actor: Text) {
+  expect header_for(recording_list(plan_of(""), actor).name) == list_header
+}
