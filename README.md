@@ -40,7 +40,7 @@ A slot can be in a mark, as in `[{letter}|sound]`.
 
 ## What it writes
 - **audio-map.csv** has the file to play for each line that has a fitting take. For a template, `items` says which clip it is, as in `animal=cat;number=2`. The last approved take is chosen, or else the last unreviewed one.
-- **record-ACTOR.csv** has each clip that the actor must record, with the lines that need it. To log new takes, copy its rows to the log, and fill in `file` and `status` there.
+- **record-ACTOR.csv** has each clip that the actor must record, with the lines that need it. To log new takes, copy its whole rows to the end of the log, and fill in `file` and `status` there. So give the log a list's columns, in the same order and with `lines` last, as example/takes.csv has them.
 - **unused-takes.csv** has every other take, and why it isn't used.
 
 A run replaces the whole `--out` folder, so don't keep edits there. It refuses a folder that has other files in it, or a recording list in which takes were logged.

@@ -31,3 +31,17 @@ test "a take can't be a template" {
     problems: [`row 2: in "{number}": braces belong only around a slot in the script's text`],
   }
 }
+
+test "a recording list's row is read wherever the log has room for it" {
+  // A spreadsheet leaves the heading blank, if the row was pasted into a log of six columns.
+  heading = each("lines", "")
+  takes =
+    read("file,status,character,language,delivery,text,{heading}\na.wav,approved,Owl,en,,Hi,a")
+  expect takes.map(logged => logged.wording.text) == ["Hi"]
+}
+
+test "a stray comma doesn't cut a take's text short" {
+  expect read_rows("a.wav,approved,Owl,en,,Hello, friend") fails Invalid {
+    problems: ["line 2: a row has a different number of cells than the header"],
+  }
+}

@@ -12,7 +12,8 @@ run > summary
 grep -qx '14 clips needed: 7 reused, 7 to record' summary
 diff "$here/expected" plan
 
-awk 'FNR > 1 { sub(/^[^,]*,[^,]*/, "new-" NR ".wav,approved"); sub(/,[^,]*$/, ""); print }' \
+# As README.md says: copy the lists' whole rows to the log, and fill in the file and the status.
+awk 'FNR > 1 { sub(/^[^,]*,[^,]*/, "new-" NR ".wav,approved"); print }' \
   plan/record-*.csv >> takes.csv
 run > summary
 grep -qx '14 clips needed: 14 reused, 0 to record' summary
