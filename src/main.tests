@@ -3,6 +3,7 @@ import csv
 import server/scenarios {
   CommandResult, check_all_or_nothing, check_concurrent, read_file, run_command, write_file,
 }
+import ./model { Model }
 
 const script_header = "line,character,language,delivery,text\n"
 const log_header = "file,status,character,language,delivery,text\n"
@@ -141,94 +142,34 @@ test "two runs at once act as if one ran after the other" with scenarios {
   })
 }
 
-// The rest of this file compares every report with a slow model that's written from the spec.
-// Samples are the same clip if they have the same number.
-table Sample      | clip: Int | actor: Str | cells: Str {
-  other_character | 0         | "bo"       | "Fox,en,,Say [a|name]"
-  letter_name     | 1         | "ann"      | "Owl,en,,Say [a|name]"
-  retyped         | 1         | "ann"      | "OWL,EN,,say  [A|name]!"
-  letter_sound    | 2         | "ann"      | "Owl,en,,Say [a|sound]"
-  unmarked        | 3         | "ann"      | "Owl,en,,Say a"
-  other_words     | 4         | "ann"      | "Owl,en,,Find [a|name]"
-  other_delivery  | 5         | "ann"      | "Owl,en,slow,Say [a|name]"
-  other_language  | 6         | "bo"       | "Owl,es,,Say [a|name]"
+fn sheet(header: Str, rows: [List<Text>]) -> Text {
+  var text: Text = header
+  for row in rows { csv.add_exact_row(edit text, row, ',') }
+  text
 }
 
-type Verdict = approved | unreviewed | rejected
-data Logged { sample: Sample, verdict: Verdict }
-data Model { lines: List<Sample>, log: List<Logged> }
-
-fn Model.chosen(self, sample: Sample) -> Int? {
-  @log.find_last_where(logged => logged.sample.clip == sample.clip and logged.verdict is :approved)
-    else @log.find_last_where(
-      logged => logged.sample.clip == sample.clip and logged.verdict is :unreviewed
-    )
-}
-
-fn Model.map_rows(self) -> List<Text> {
-  var rows = List<Text>()
-  for line, sample in @lines {
-    if @chosen(sample) is some(at) {
-      rows.push("L{line},,{at}.wav,{@log[at].verdict},{sample.cells}")
-    }
-  }
-
-  rows
-}
-
-fn Model.unused_rows(self) -> List<Text> {
-  var rows = List<Text>()
-  for at, logged in @log {
-    is_needed = @lines.any(sample => sample.clip == logged.sample.clip)
-    if is_needed and @chosen(logged.sample) == at { continue }
-    reason = if logged.verdict is :rejected {
-      "rejected"
-    } else if is_needed {
-      "another take was chosen"
-    } else {
-      "no line needs it"
-    }
-
-    rows.push("{at}.wav,{reason},{logged.sample.cells}")
-  }
-
-  rows
-}
-
-fn Model.list_rows(self, actor: Str) -> List<Text> {
-  var rows = List<Text>()
-  for line, sample in @lines {
-    sharing = List.filled_by(@lines.size, at => at).filter(at => @lines[at].clip == sample.clip)
-    if sample.actor == actor and @chosen(sample) is none and sharing[0] == line {
-      rows.push(",,{sample.cells},{sharing.map(at => "L{at}").join(" / ")}")
-    }
-  }
-
-  rows
-}
-
-fn Model.write_sheets(self) {
-  var lines: Text = script_header, log: Text = log_header
-  for at, sample in @lines { lines.add("L{at},{sample.cells}\n") }
-  for at, logged in @log { log.add("{at}.wav,{logged.verdict},{logged.sample.cells}\n") }
-  write_file("script", lines)
-  write_file("takes", log)
-  write_file("cast", "character,language,actor\nOwl,en,Ann\nOwl,es,Bo\nFox,en,Bo")
-}
-
-fn saved_rows(name: Str) -> List<Text> {
+fn saved_rows(name: Str) -> List<List<Text>> {
   text = read_file("plan/{name}") else panic("every report is written")
-  csv.rows(text, ',')[1..].map(row => row.join(","))
+  csv.rows(text, ',')[1..]
 }
 
-test "the reports match a simple model" (model: Model) with scenarios {
-  with_tool(() => {
-    model.write_sheets()
-    expect run_command(command).exit_code == 0
-    expect saved_rows("audio-map.csv") == model.map_rows()
-    expect saved_rows("unused-takes.csv") == model.unused_rows()
-    for actor in ["ann", "bo"] {
-      expect saved_rows("record-{actor}.csv").sorted() == model.list_rows(actor).sorted()
-    }
-  })
+fn compare_with(expected: Model) {
+  write_file("script", sheet(script_header, expected.script_rows()))
+  write_file("takes", sheet(log_header, expected.log_rows()))
+  write_file("cast", model.cast_sheet)
+  write_file("lists", model.lists_sheet)
+  expect run_command(command + " --lists lists") == CommandResult { stdout: expected.summary() }
+  expect saved_rows("audio-map.csv") == expected.map_rows()
+  expect saved_rows("unused-takes.csv") == expected.unused_rows()
+  for actor in model.actors {
+    expect saved_rows("record-{actor.lower_ascii()}.csv") == expected.list_rows(actor)
+  }
+}
+
+test "the reports and the summary match a simple model" (expected: Model) with scenarios {
+  with_tool(() => compare_with(expected))
+}
+
+test "they match it for a script that has every kind of line in every voice" with scenarios {
+  with_tool(() => compare_with(model.every_line()))
 }
