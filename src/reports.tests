@@ -43,10 +43,7 @@ test "a spreadsheet won't run a line as a formula" {
 test "a list that's filled in and logged leaves nothing to record" {
   text = each("-ing", "= 4", "1/2", "3-1", "007", "True", "'Tis", `"Say ""hi"", +1"`, "[é|name]")
   row = "a,Owl,en,,{text}"
-  list = recording_list(plan_of(row), "Ann").contents
-  filled_in: List<csv.Change> = [:set(2, 0, "new.wav"), :set(2, 1, "approved")]
-  log = csv.with_changes(list, csv.Writer.for_programs(','), filled_in)
-  expect plan_of(row, log).to_record.is_empty()
+  expect plan_of(row, filled_in(plan_of(row))).to_record.is_empty()
 }
 
 test "a list that can't be read may have takes in it" {
@@ -60,4 +57,40 @@ test "a list that can't be read may have takes in it" {
 
 test "the next run knows any actor's list for a report" (actor: Text) {
   expect header_for(recording_list(plan_of(""), actor).name) == list_header
+}
+
+// The signs that a spreadsheet, or the guard against its formulas, treats specially.
+table Sign   | text: Str {
+  apostrophe | "'"
+  quote      | `"`
+  minus      | "-"
+  plus       | "+"
+  equals     | "="
+  at         | "@"
+  comma      | ","
+  semicolon  | ";"
+  space      | " "
+  tab        | "\t"
+  line_break | "\n"
+  zero       | "0"
+  digit      | "7"
+  word       | "true"
+  mark       | "[a|-1]"
+}
+
+// A template can put together a text that no sheet's cell would give, so this one isn't read.
+test "whatever its text, a clip that's logged from its list isn't listed again" (
+  signs: List<Sign>,
+) {
+  text = signs.map(sign => sign.text).join("")
+  wording = Wording { character: "Owl", language: "en", delivery: "", text }
+  clip = wording.clip() catch :no_words { return }
+  cues = [Cue { line: "a", items: "", actor: "Ann", wording, clip }]
+  expect matching.plan(cues, take_log.read(filled_in(matching.plan(cues, [])))).to_record.is_empty()
+}
+
+// Returns Ann's list, with a take logged in its first row.
+fn filled_in(plan: Plan) -> Text {
+  changes: List<csv.Change> = [:set(2, 0, "new.wav"), :set(2, 1, "approved")]
+  csv.with_changes(recording_list(plan, "Ann").contents, csv.Writer.for_programs(','), changes)
 }

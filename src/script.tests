@@ -52,3 +52,10 @@ test "a garbled line is refused or expanded, and never dropped" (tokens: List<To
 
   expect not cues.is_empty()
 }
+
+test "the app's ids keep their apostrophes" {
+  lists = WordLists.read("list,language,item,text\nera,en,'80s,eighties")
+  cast = Cast.read("character,language,actor\nOwl,en,Ann")
+  cues = read("line,character,language,delivery,text\n'90s-quiz,Owl,en,,\{era}", lists, cast)
+  expect cues.map(cue => "{cue.line} {cue.items}") == ["'90s-quiz era='80s"]
+}

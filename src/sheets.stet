@@ -69,10 +69,12 @@ fn open(text: Str, columns: [Str]) -> csv.Reader {
 fn current_row(reader: csv.Reader) -> Row {
   var cells = Map<Text, Text>()
   for at, cell in reader.row {
-    // A row may have been pasted from a recording list, which writes "-ing" as "'-ing".
-    unescaped = csv.unescape_formula(cell)
+    // A row may have been pasted from a recording list, which writes "-ing" as "'-ing". But no list
+    // writes a file's name or an id in these columns, and the app needs those exactly.
+    column = reader.names[at]
+    unescaped = if column is "file" | "line" | "item" { cell } else { csv.unescape_formula(cell) }
     trimmed = unicode.trim(unescaped)
-    if not trimmed.is_empty() { cells[reader.names[at]] = trimmed }
+    if not trimmed.is_empty() { cells[column] = trimmed }
   }
 
   Row { number: reader.row_number, cells }

@@ -45,3 +45,9 @@ test "a stray comma doesn't cut a take's text short" {
     problems: ["line 2: a row has a different number of cells than the header"],
   }
 }
+
+test "a file's name keeps its apostrophe" {
+  takes = read_rows("'90s.wav,approved,Owl,en,,'-ing\n90s.wav,rejected,Owl,en,,Hi")
+  expect takes.map(logged => "{logged.file} {logged.wording.text}")
+    == ["'90s.wav -ing", "90s.wav Hi"]
+}
