@@ -25,6 +25,15 @@ spec fn can_reuse(logged: Take, cue: Cue) -> Bool {
     and logged.clip.delivery == cue.clip.delivery
 }
 
+// Whether a take is the last approved one that fits the cue, or else the last unreviewed one.
+pub spec fn is_best_take(logged: Take, cue: Cue, takes: [Take]) -> Bool {
+  can_reuse(logged, cue) and any at in 0..takes.size {
+    takes[at] == logged and every other in 0..takes.size {
+      not can_reuse(takes[other], cue) or is_as_good(takes, at, other)
+    }
+  }
+}
+
 pub fn plan(cues: [Cue], takes: [Take]) -> Plan {
   // No cue is dropped.
   claim result.pairings.size == cues.size
@@ -37,6 +46,11 @@ pub fn plan(cues: [Cue], takes: [Take]) -> Plan {
     } else {
       result.to_record.get(pairing.cue.clip) is some(waiting) and waiting.has(pairing.cue)
     }
+  }
+
+  // Of the takes that fit, it has the last approved one, or else the last unreviewed one.
+  claim every pairing in result.pairings {
+    if pairing.reused is some(logged) { is_best_take(logged, pairing.cue, takes) }
   }
 
   // Nobody records a clip that the script doesn't need, or that already has a usable take.
@@ -53,6 +67,16 @@ pub fn plan(cues: [Cue], takes: [Take]) -> Plan {
   claim every logged in takes {
     is_played(logged.file, result.pairings)
       or any unused in result.unused { unused.logged == logged }
+  }
+
+  // An unused take is in the log, and has the right reason.
+  claim every unused in result.unused {
+    takes.has(unused.logged) and match unused.reason {
+      :rejected => unused.logged.status is :rejected
+      :spare => any cue in cues { can_reuse(unused.logged, cue) }
+      :obsolete => unused.logged.status is not :rejected
+        and every cue in cues { cue.clip != unused.logged.clip }
+    }
   }
 
   pairings = pair(cues, takes)
@@ -73,6 +97,12 @@ fn missing_clips(pairings: [Pairing]) -> Map<Clip, List<Cue>> {
       or (result.get(pairing.cue.clip) is some(waiting) and waiting.has(pairing.cue))
   }
 
+  claim every clip, waiting in result {
+    waiting.size > 0 and every cue in waiting {
+      cue.clip == clip and any pairing in pairings { pairing.cue == cue and pairing.reused is none }
+    }
+  }
+
   var missing = Map<Clip, List<Cue>>()
   for pairing in pairings {
     if pairing.reused is none {
@@ -87,15 +117,25 @@ spec fn is_played(file: Str, pairings: [Pairing]) -> Bool {
   any pairing in pairings { pairing.reused is some(logged) and logged.file == file }
 }
 
+spec fn is_heard(clip: Clip, pairings: [Pairing]) -> Bool {
+  any pairing in pairings { pairing.reused is some(logged) and logged.clip == clip }
+}
+
 fn unused_takes(takes: [Take], pairings: [Pairing]) -> List<Unused> {
   claim every unused in result { not is_played(unused.logged.file, pairings) }
   claim every logged in takes {
     is_played(logged.file, pairings) or any unused in result { unused.logged == logged }
   }
 
+  claim every unused in result {
+    takes.has(unused.logged)
+      and unused.reason == why_unused(unused.logged.status, is_heard(unused.logged.clip, pairings))
+  }
+
   var played_files = Set<Text>(), played_clips = Set<Clip>()
   for at, pairing in pairings {
     invariant every file: Text { played_files.has(file) == is_played(file, pairings[..at]) }
+    invariant every clip: Clip { played_clips.has(clip) == is_heard(clip, pairings[..at]) }
 
     if pairing.reused is some(logged) {
       _ = played_files.add(logged.file)
