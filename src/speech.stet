@@ -13,13 +13,34 @@ pub table SpeechError | message: Str {
   no_words            | "there are no words to say"
 }
 
+// Whether these are the pronunciations that are written in a text, in order. There's one for each
+// "[", and it's what stands between the next bar and the next "]".
+pub spec fn has_marks(text: Str, pronunciations: [Text]) -> Bool {
+  pieces = text.bytes.parts('[')
+  pronunciations.size == pieces.size - 1
+    and every at, pronunciation in pronunciations { is_marked(pieces[at + 1], pronunciation) }
+}
+
+spec fn is_marked(piece: [u8], pronunciation: Str) -> Bool {
+  piece.cut(']').0.cut('|').1 is some(written)
+    and is_utf8(written)
+    and pronunciation == unicode.trim(written)
+}
+
 // Reads a text such as "This is [A|name]." The language is a code in lower case.
 pub fn Speech.read(written: Str, language: Str) -> Speech {
+  claim if succeeds { has_marks(unicode.nfc(written), result.pronunciations) }
+
   if written.has('{') or written.has('}') { fail SpeechError.stray_brace }
 
   text = unicode.nfc(written)
   var bracketed = "", pronunciations = List<Text>()
   for index, piece in text.split('[').list() {
+    invariant pronunciations.size == max(index - 1, 0)
+    invariant every at, pronunciation in pronunciations {
+      is_marked(text.bytes.parts('[')[at + 1], pronunciation)
+    }
+
     var plain = piece
     if index > 0 {
       (mark, some(after_mark)) = piece.cut(']') else fail SpeechError.bad_mark
@@ -41,6 +62,13 @@ pub fn Speech.read(written: Str, language: Str) -> Speech {
 
 // A pronunciation keeps its case, since notations such as X-SAMPA use it to tell sounds apart.
 fn read_mark(mark: Str) -> (Str, Str)? {
+  claim if result is some((_, pronunciation)) {
+    mark.bytes.cut('|').1 is some(written)
+      and is_utf8(written)
+      and pronunciation == unicode.trim(written)
+  }
+
+  proof parts_three(mark.bytes, '|')
   [spelling, pronunciation] = mark.split('|').map(half => unicode.trim(half)) else return none
   if spelling.is_empty() or pronunciation.is_empty() { return none }
   (spelling, pronunciation)
