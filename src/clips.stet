@@ -28,7 +28,19 @@ pub fn Role.new(character: Str, language: Str) -> Role {
   Role { character: unicode.name_key(character), language: unicode.name_key(language) }
 }
 
+// Whether this is the clip that's written here: it has these names in lower case, the speech of
+// this text in this language, and the pronunciations that the text marks.
+pub spec fn Wording.reads_as(self, clip: Clip) -> Bool {
+  clip.role.character == unicode.name_key(@character)
+    and clip.role.language == unicode.name_key(@language)
+    and clip.delivery == unicode.name_key(@delivery)
+    and (Speech.read(@text, clip.role.language) returns spoken and spoken == clip.speech)
+    and speech.has_marks(unicode.nfc(@text), clip.speech.pronunciations)
+}
+
 pub fn Wording.clip(self) -> Clip {
+  claim if succeeds { @reads_as(result) }
+
   role = Role(@character, @language)
   Clip { role, delivery: unicode.name_key(@delivery), speech: Speech.read(@text, role.language) }
 }

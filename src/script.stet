@@ -6,6 +6,13 @@ import ./templates
 import ./word_lists { WordLists }
 
 pub fn read(text: Str, lists: WordLists, cast: Cast) -> List<Cue> {
+  // Each cue has the clip that its wording reads as, and the actor who is cast for that clip.
+  claim if succeeds {
+    every cue in result {
+      cue.wording.reads_as(cue.clip) and cast.actor_for(cue.clip.role) == cue.actor
+    }
+  }
+
   var cues = List<Cue>(), row_of_line = Map<(Text, Text), Int>()
   sheets.each_row(text, ["line", "character", "language", "delivery", "text"], row => {
     line = row.required("line")

@@ -30,6 +30,8 @@ pub fn Row.wording(self) -> Wording {
 }
 
 pub fn read_clip(wording: Wording) -> Clip {
+  claim if succeeds { wording.reads_as(result) }
+
   wording.clip() catch e {
     fail Mistake { message: "in \"{wording.text}\": {e.message}" }
   }

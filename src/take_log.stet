@@ -6,14 +6,27 @@ import ./sheets { Mistake }
 // Returns the takes in the order they were logged. A file may be logged only once, or else one row
 // could approve the audio that another rejects.
 pub fn read(text: Str) -> List<Take> {
+  // Each take has the clip that its wording reads as.
+  claim if succeeds {
+    every logged in result { logged.wording.reads_as(logged.clip) }
+  }
+
+  // No file is in two takes. That other spellings of its path count too is only tested.
+  claim if succeeds { result.all_distinct(logged => logged.file) }
+
   var takes = List<Take>(), row_of_file = Map<Text, Int>()
   sheets.each_row(text, ["file", "status", "character", "language", "delivery", "text"], row => {
+    invariant takes.all_distinct(logged => logged.file)
+    invariant every logged in takes { row_of_file.has(file_key(logged.file)) }
+    invariant every logged in takes { logged.wording.reads_as(logged.clip) }
+
     file = row.required("file")
-    first_row = row_of_file.get_or_insert(file_key(file), row.number)
-    if first_row != row.number {
+    key = file_key(file)
+    if row_of_file.get(key) is some(first_row) {
       fail Mistake { message: "the file \"{file}\" is already logged in row {first_row}" }
     }
 
+    row_of_file[key] = row.number
     status = read_status(row.required("status"))
     wording = row.wording()
     takes.push(Take { file, status, clip: sheets.read_clip(wording), wording })
