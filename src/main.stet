@@ -9,6 +9,7 @@ import ./output
 import ./reports
 import ./script
 import ./sheets
+import ./tables { Tables }
 import ./take_log
 import ./word_lists { WordLists }
 
@@ -72,12 +73,9 @@ fn run(options: Options) {
   cues = read_sheet(options.script, out, text => script.read(text, lists, voices))
   takes = read_sheet(options.takes, out, text => take_log.read(text))
 
-  plan = matching.plan(cues, takes)
-  actors = voices.actors()
-  save(out, reports.render(plan, actors))
-  for line in reports.summary(plan, actors).lines() {
-    Console.print(printf.replace_control_chars(line))
-  }
+  tables = Tables.of(matching.plan(cues, takes), voices.actors())
+  save(out, reports.render(tables))
+  for line in reports.summary(tables).lines() { Console.print(printf.replace_control_chars(line)) }
 }
 
 fn complain(exit_code: u8, messages: [Text]) -> u8 {

@@ -1,8 +1,7 @@
-// Turns a plan into the files that a run writes, and its summary.
+// Turns a plan's tables into the files that a run writes, and its summary.
 import csv
 import ./cast
-import ./clips { Cue, Wording }
-import ./matching { Plan }
+import ./tables { Rows, Tables }
 
 pub data Report { name: Text, contents: Text }
 
@@ -17,11 +16,30 @@ const unused_header = "file,reason,character,language,delivery,text\n"
 const list_prefix = "record-"
 const list_header = "\u{feff}file,status,character,language,delivery,text,lines\n"
 
-// An actor with nothing to record gets an empty list.
-pub fn render(plan: Plan, actors: [Text]) -> List<Report> {
-  var reports: List<Report> = [audio_map(plan), unused_takes(plan)]
-  for actor in actors { reports.push(recording_list(plan, actor)) }
+pub fn render(tables: Tables) -> List<Report> {
+  var reports: List<Report> = [
+    Report { name: map_name, contents: map_header + for_programs(tables.audio_map) },
+    Report { name: unused_name, contents: unused_header + for_programs(tables.unused_takes) },
+  ]
+
+  for actor, rows in tables.recording_lists {
+    reports.push(Report { name: list_name(actor), contents: list_header + for_people(rows) })
+  }
+
   reports
+}
+
+fn list_name(actor: Str) -> Text { "{list_prefix}{cast.slug(actor)}.csv" }
+
+fn for_programs(rows: Rows) -> Text { encode(csv.Writer.for_programs(',', line_ending: :lf), rows) }
+
+fn for_people(rows: Rows) -> Text {
+  encode(csv.Writer.for_people(',', List.filled(7, csv.ColumnFormat.words), line_ending: :lf), rows)
+}
+
+fn encode(take writer: csv.Writer, rows: Rows) -> Text {
+  for row in rows { writer.write_row(row) }
+  writer.take_text()
 }
 
 // Returns how a report with this name begins, or none if no report has such a name.
@@ -44,75 +62,15 @@ pub fn is_untouched(name: Str, contents: [u8]) -> Bool {
   rows.all(row => row is ["", "", ..])
 }
 
-pub fn summary(plan: Plan, actors: [Text]) -> Text {
-  reused = Set.of(plan.pairings.filter_map(pairing => pairing.reused?.file)).size
-  needed = (reused + plan.to_record.size).with_noun("clip", "clips")
+pub fn summary(tables: Tables) -> Text {
+  reused = tables.files_played()
+  missing = tables.clips_to_record()
+  needed = (reused + missing).with_noun("clip", "clips")
   var lines: List<Text> = [
-    "{needed} needed: {reused.with_commas()} reused, {plan.to_record.size.with_commas()} to record",
+    "{needed} needed: {reused.with_commas()} reused, {missing.with_commas()} to record",
   ]
 
-  for actor in actors {
-    lines.push("  {actor}: {work_for(plan, actor).size.with_commas()}")
-  }
-
-  lines.push("{plan.unused.size.with_noun("take", "takes")} unused")
+  for actor, rows in tables.recording_lists { lines.push("  {actor}: {rows.size.with_commas()}") }
+  lines.push("{tables.unused_takes.size.with_noun("take", "takes")} unused")
   lines.join("\n")
-}
-
-fn audio_map(plan: Plan) -> Report {
-  var rows = csv.Writer.for_programs(',', line_ending: :lf)
-  for pairing in plan.pairings {
-    logged = pairing.reused else continue
-    cue = pairing.cue
-    start: List<Text> = [cue.line, cue.items, logged.file, logged.status.name]
-    rows.write_row(start + cells_of(cue.wording))
-  }
-
-  Report { name: map_name, contents: map_header + rows.take_text() }
-}
-
-fn unused_takes(plan: Plan) -> Report {
-  var rows = csv.Writer.for_programs(',', line_ending: :lf)
-  for unused in plan.unused {
-    start: List<Text> = [unused.logged.file, unused.reason.label]
-    rows.write_row(start + cells_of(unused.logged.wording))
-  }
-
-  Report { name: unused_name, contents: unused_header + rows.take_text() }
-}
-
-// The list is grouped by voice and delivery, so that the actor switches as seldom as possible.
-fn recording_list(plan: Plan, actor: Str) -> Report {
-  var work = work_for(plan, actor)
-  work.sort_by(cues => {
-    clip = cues[0].clip
-    (clip.role.language[..], clip.role.character[..], clip.delivery[..])
-  })
-
-  var rows = csv.Writer.for_people(',', List.filled(7, csv.ColumnFormat.words), line_ending: :lf)
-  for cues in work {
-    var cells: List<Text> = ["", ""]
-    cells += cells_of(cues[0].wording)
-    cells.push(Set.of(cues.map(cue => cue.line)).keys().join(" / "))
-    rows.write_row(cells)
-  }
-
-  Report { name: "{list_prefix}{cast.slug(actor)}.csv", contents: list_header + rows.take_text() }
-}
-
-// Returns the cues that wait for each of the actor's clips. A clip's cues share a role, and so an
-// actor.
-fn work_for(plan: Plan, actor: Str) -> List<[Cue]> {
-  from plan
-
-  var work = List<[Cue]>()
-  for _, cues in plan.to_record {
-    if cues[0].actor == actor { work.push(cues) }
-  }
-
-  work
-}
-
-fn cells_of(wording: Wording) -> List<Text> {
-  [wording.character, wording.language, wording.delivery, wording.text]
 }

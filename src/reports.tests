@@ -1,4 +1,6 @@
 import ./cast { Cast }
+import ./clips { Cue, Wording }
+import ./matching { Plan }
 import ./script
 import ./take_log
 import ./word_lists { WordLists }
@@ -11,13 +13,15 @@ fn plan_of(script_rows: Str, log: Str = log_header) -> Plan {
   matching.plan(cues, take_log.read(log))
 }
 
+fn recording_list(plan: Plan, actor: Text) -> Report { render(Tables.of(plan, [actor]))[2] }
+
 test "the reports of a small plan" {
   plan = plan_of(
     "hi,Hen,en,,Hello!\nwin,Owl,en,,Well done!\nbye,Fox,en,sad,Bye\nend,Owl,en,,well done.",
     log_header + "1.wav,unreviewed,Hen,en,,hello\n2.wav,rejected,Owl,en,,Well done",
   )
 
-  expect render(plan, ["Ann", "Bo"]) == [
+  expect render(Tables.of(plan, ["Ann", "Bo"])) == [
     Report {
       name: "audio-map.csv",
       contents: map_header + "hi,,1.wav,unreviewed,Hen,en,,Hello!\n",
@@ -32,7 +36,7 @@ test "the reports of a small plan" {
     },
     Report { name: "record-bo.csv", contents: list_header },
   ]
-  expect summary(plan, ["Ann", "Bo"])
+  expect summary(Tables.of(plan, ["Ann", "Bo"]))
     == "3 clips needed: 1 reused, 2 to record\n  Ann: 2\n  Bo: 0\n1 take unused"
 }
 
