@@ -40,7 +40,13 @@ fn enroll(edit actor_by_slug: Map<Text, Text>, actor: Str) -> Text {
 
 pub fn Cast.actor_for(self, role: Role) -> Text? { @actor_by_role.get(role) }
 
-pub fn Cast.actors(self) -> List<Text> { Set.of(@actor_by_role.values()).keys() }
+pub fn Cast.actors(self) -> List<Text> {
+  claim every role: Role {
+    if @actor_for(role) is some(actor) { result.has(actor) }
+  }
+
+  Set.of(@actor_by_role.values()).keys()
+}
 
 // An actor's name as it appears in a file's name: small letters and digits, with hyphens between.
 pub fn slug(actor: Str) -> Text {

@@ -31,11 +31,18 @@ pub fn Role.new(character: Str, language: Str) -> Role {
 // Whether this is the clip that's written here: it has these names in lower case, the speech of
 // this text in this language, and the pronunciations that the text marks.
 pub spec fn Wording.reads_as(self, clip: Clip) -> Bool {
-  clip.role.character == unicode.name_key(@character)
-    and clip.role.language == unicode.name_key(@language)
-    and clip.delivery == unicode.name_key(@delivery)
+  opaque
+
+  is_key_of(clip.role.character, @character)
+    and is_key_of(clip.role.language, @language)
+    and is_key_of(clip.delivery, @delivery)
     and (Speech.read(@text, clip.role.language) returns spoken and spoken == clip.speech)
+    and unicode.nfc(@text) returns _
     and speech.has_marks(unicode.nfc(@text), clip.speech.pronunciations)
+}
+
+spec fn is_key_of(key: Str, name: Str) -> Bool {
+  unicode.name_key(name) returns _ and key == unicode.name_key(name)
 }
 
 pub fn Wording.clip(self) -> Clip {

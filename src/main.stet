@@ -4,12 +4,11 @@ import error
 import io
 import printf
 import ./cast { Cast }
-import ./matching
 import ./output
 import ./reports
+import ./rules
 import ./script
 import ./sheets
-import ./tables { Tables }
 import ./take_log
 import ./word_lists { WordLists }
 
@@ -25,6 +24,18 @@ data Options {
 }
 
 Options is cli.Cli { out as "--out DIR" }
+
+// Whatever is saved was rendered from rows that keep the rules, for the sheets that were read.
+claim before output.save(_, files) {
+  last Cast.read(_) returned voices
+    and last script.read(_, _, _) returned cues
+    and last take_log.read(_) returned takes
+    and last reports.render(tables) returned rendered
+    and rendered == files
+    and rules.are_kept(tables, cues, takes, voices)
+}
+
+claim never uses files except [files.read, output.save]
 
 // Why a run stopped, with what to tell the user.
 type Failure = bad_sheet(List<Text>) | cant_start(Text) | cant_save(Text)
@@ -73,7 +84,7 @@ fn run(options: Options) {
   cues = read_sheet(options.script, out, text => script.read(text, lists, voices))
   takes = read_sheet(options.takes, out, text => take_log.read(text))
 
-  tables = Tables.of(matching.plan(cues, takes), voices.actors())
+  tables = rules.tables_for(cues, takes, voices)
   save(out, reports.render(tables))
   for line in reports.summary(tables).lines() { Console.print(printf.replace_control_chars(line)) }
 }

@@ -1,11 +1,12 @@
 // Pairs the clips that the script needs with the takes in the log.
 import ./clips { Clip, Cue, Status, Take }
 
-pub data Plan {
-  pairings: List<Pairing>,          // There's one for each cue, in the script's order.
-  to_record: Map<Clip, List<Cue>>,  // Each missing clip has the cues that are waiting for it.
-  unused: List<Unused>,
+pub type Plan {
+  pub readonly pairings: List<Pairing>,          // There's one for each cue, in the script's order.
+  pub readonly to_record: Map<Clip, List<Cue>>,  // Each missing clip has the cues that wait for it.
+  pub readonly unused: List<Unused>,
 }
+  claim every clip, waiting in @to_record { waiting.size > 0 and waiting[0].clip == clip }
 
 pub data Pairing { cue: Cue, reused: Take? }
 pub data Unused { logged: Take, reason: Reason }

@@ -1,6 +1,6 @@
 // Lays a plan out as the rows of the reports, before they're written as CSV.
-import ./clips { Cue, Wording }
-import ./matching { Plan }
+import ./clips { Clip, Cue, Take, Wording }
+import ./matching { Plan, Unused }
 
 pub type Rows = List<List<Text>>
 
@@ -12,6 +12,11 @@ pub data Tables {
 
 // An actor with nothing to record gets an empty list.
 pub fn Tables.of(plan: Plan, actors: [Text]) -> Tables {
+  claim is_map_of(result.audio_map, plan)
+  claim are_unused_in(result.unused_takes, plan)
+  claim every actor in actors { result.recording_lists.has(actor) }
+  claim every actor, rows in result.recording_lists { is_list_for(actor, rows, plan) }
+
   var recording_lists = Map<Text, Rows>()
   for actor in actors { recording_lists[actor] = recording_list(plan, actor) }
   Tables { audio_map: audio_map(plan), unused_takes: unused_takes(plan), recording_lists }
@@ -22,6 +27,8 @@ pub fn Tables.files_played(self) -> Size { Set.of(@audio_map.map(row => row[2][.
 pub fn Tables.clips_to_record(self) -> Int { @recording_lists.map((_, rows) => rows.size).sum() }
 
 fn audio_map(plan: Plan) -> Rows {
+  claim is_map_of(result, plan)
+
   var rows = Rows()
   for pairing in plan.pairings {
     logged = pairing.reused else continue
@@ -34,6 +41,8 @@ fn audio_map(plan: Plan) -> Rows {
 }
 
 fn unused_takes(plan: Plan) -> Rows {
+  claim are_unused_in(result, plan)
+
   plan.unused.map(unused => {
     start: List<Text> = [unused.logged.file, unused.reason.label]
     start + cells_of(unused.logged.wording)
@@ -42,16 +51,22 @@ fn unused_takes(plan: Plan) -> Rows {
 
 // The list is grouped by voice and delivery, so that the actor switches as seldom as possible.
 fn recording_list(plan: Plan, actor: Str) -> Rows {
+  claim is_list_for(actor, result, plan)
+
   var work = work_for(plan, actor)
   work.sort_by(cues => {
     clip = cues[0].clip
     (clip.role.language[..], clip.role.character[..], clip.delivery[..])
   })
 
-  work.map(cues => list_row(cues))
+  rows = work.map(cues => list_row(cues))
+  prove lists_in_order(actor, rows, plan, work.map(cues => cues[0].clip))
+  rows
 }
 
 fn list_row(cues: [Cue]) -> List<Text> {
+  claim cues.size > 0 and asks_for(result, cues[0])
+
   var cells: List<Text> = ["", ""]
   cells += cells_of(cues[0].wording)
   cells.push(Set.of(cues.map(cue => cue.line)).keys().join(" / "))
@@ -62,6 +77,18 @@ fn list_row(cues: [Cue]) -> List<Text> {
 // actor.
 fn work_for(plan: Plan, actor: Str) -> List<[Cue]> {
   from plan
+  claim every cues in result {
+    cues.size > 0
+      and cues[0].actor == actor
+      and plan.to_record.get(cues[0].clip) is some(waiting)
+      and waiting == cues
+  }
+
+  claim every clip, waiting in plan.to_record {
+    waiting[0].actor != actor or any cues in result { cues[0].clip == clip }
+  }
+
+  claim result.all_distinct(cues => cues[0].clip)
 
   var work = List<[Cue]>()
   for _, cues in plan.to_record {
@@ -73,4 +100,73 @@ fn work_for(plan: Plan, actor: Str) -> List<[Cue]> {
 
 fn cells_of(wording: Wording) -> List<Text> {
   [wording.character, wording.language, wording.delivery, wording.text]
+}
+
+// The rest of this file defines the terms that the claims use.
+
+// Whether a row has this wording in the four cells from `at` on.
+pub spec fn shows(row: [Text], at: Int, wording: Wording) -> Bool {
+  0 <= at <= row.size - 4
+    and row[at] == wording.character
+    and row[at + 1] == wording.language
+    and row[at + 2] == wording.delivery
+    and row[at + 3] == wording.text
+}
+
+// Whether a row of the map tells the app to play this take for this cue.
+pub spec fn plays(row: [Text], cue: Cue, logged: Take) -> Bool {
+  row.size == 8
+    and row[0] == cue.line
+    and row[1] == cue.items
+    and row[2] == logged.file
+    and row[3] == logged.status.name
+    and shows(row, 4, cue.wording)
+}
+
+// Whether a row of the unused takes is this one's.
+spec fn sets_aside(row: [Text], unused: Unused) -> Bool {
+  row.size == 6
+    and row[0] == unused.logged.file
+    and row[1] == unused.reason.label
+    and shows(row, 2, unused.logged.wording)
+}
+
+// Whether a row of a recording list asks for this cue's wording, with no take logged in it.
+pub spec fn asks_for(row: [Text], cue: Cue) -> Bool {
+  row.size == 7 and row[0] == "" and row[1] == "" and shows(row, 2, cue.wording)
+}
+
+// Whether the rows play each reused take, and nothing else.
+pub spec fn is_map_of(rows: Rows, plan: Plan) -> Bool {
+  (every row in rows {
+    any pairing in plan.pairings {
+      pairing.reused is some(logged) and plays(row, pairing.cue, logged)
+    }
+  })
+    and every pairing in plan.pairings {
+      if pairing.reused is some(logged) {
+        any row in rows { plays(row, pairing.cue, logged) }
+      }
+    }
+}
+
+pub spec fn are_unused_in(rows: Rows, plan: Plan) -> Bool {
+  rows.size == plan.unused.size and every at, row in rows { sets_aside(row, plan.unused[at]) }
+}
+
+// Whether the rows and the actor's missing clips pair off, one to one.
+pub spec fn is_list_for(actor: Str, rows: Rows, plan: Plan) -> Bool {
+  any clips: List<Clip> { lists_in_order(actor, rows, plan, clips) }
+}
+
+// Whether `clips` has each of the actor's missing clips once, and the rows ask for them in turn.
+pub spec fn lists_in_order(actor: Str, rows: Rows, plan: Plan, clips: [Clip]) -> Bool {
+  clips.size == rows.size
+    and clips.all_distinct(clip => clip)
+    and (every at, clip in clips {
+      plan.to_record.get(clip) is some(waiting)
+        and waiting[0].actor == actor
+        and asks_for(rows[at], waiting[0])
+    })
+    and every clip, waiting in plan.to_record { waiting[0].actor != actor or clips.has(clip) }
 }

@@ -1,0 +1,135 @@
+// Rules 1 to 6 in NOTES.md, stated of the reports' rows and the texts that were written. The plan
+// in between doesn't appear in them.
+import ./cast { Cast }
+import ./clips { Clip, Cue, Take, Wording }
+import ./matching { Plan }
+import ./tables { Rows, Tables, asks_for, is_list_for, lists_in_order, plays, shows }
+
+part proofs/rules
+
+// Works out the reports' rows.
+pub fn tables_for(cues: [Cue], takes: [Take], voices: Cast) -> Tables {
+  proved require every cue in cues {
+    cue.wording.reads_as(cue.clip) and voices.actor_for(cue.clip.role) == cue.actor
+  }
+
+  proved require every logged in takes { logged.wording.reads_as(logged.clip) }
+  claim plays_only_the_right_take(result, cues, takes)
+  claim leaves_no_line_silent(result, cues, takes, voices)
+  claim lists_only_what_is_missing(result, cues, takes, voices)
+  claim lists_no_clip_twice(result)
+  claim tells_unused_from_played(result, takes)
+
+  plan = matching.plan(cues, takes)
+  made = Tables.of(plan, voices.actors())
+  prove every clip, waiting in plan.to_record {
+    waiting[0].wording.reads_as(clip)
+      and cues.has(waiting[0])
+      and voices.actor_for(clip.role) == waiting[0].actor
+  }
+
+  prove every actor, rows in made.recording_lists { is_read_back(actor, rows, plan) } by {
+    list_reads_back(actor, rows, plan)
+  }
+
+  made
+}
+
+pub spec fn are_kept(tables: Tables, cues: [Cue], takes: [Take], voices: Cast) -> Bool {
+  plays_only_the_right_take(tables, cues, takes)
+    and leaves_no_line_silent(tables, cues, takes, voices)
+    and lists_only_what_is_missing(tables, cues, takes, voices)
+    and lists_no_clip_twice(tables)
+    and tells_unused_from_played(tables, takes)
+}
+
+// Rules 1 to 3. In each row of the map, the take's text and the line's read as the same clip, and
+// so mark the same pronunciations. The take isn't rejected, and none that fits is better.
+spec fn plays_only_the_right_take(tables: Tables, cues: [Cue], takes: [Take]) -> Bool {
+  every row in tables.audio_map {
+    any cue in cues {
+      any logged in takes {
+        plays(row, cue, logged)
+          and cue.wording.reads_as(cue.clip)
+          and logged.wording.reads_as(cue.clip)
+          and logged.status is not :rejected
+          and matching.is_best_take(logged, cue, takes)
+      }
+    }
+  }
+}
+
+// Rule 5. A line that has a usable take is in the map, and any other is on its actor's list.
+spec fn leaves_no_line_silent(tables: Tables, cues: [Cue], takes: [Take], voices: Cast) -> Bool {
+  every cue in cues {
+    if is_recorded(cue.clip, takes) {
+      any row in tables.audio_map {
+        any logged in takes { plays(row, cue, logged) }
+      }
+    } else {
+      voices.actor_for(cue.clip.role) is some(actor)
+        and tables.recording_lists.get(actor) is some(rows)
+        and any row in rows { lists(row, cue.clip) }
+    }
+  }
+}
+
+// Rule 4. An actor is asked only for a line of their own that has no usable take.
+spec fn lists_only_what_is_missing(
+  tables: Tables,
+  cues: [Cue],
+  takes: [Take],
+  voices: Cast,
+) -> Bool {
+  every actor, rows in tables.recording_lists {
+    every row in rows {
+      any cue in cues {
+        asks_for(row, cue)
+          and lists(row, cue.clip)
+          and voices.actor_for(cue.clip.role) == actor
+          and not is_recorded(cue.clip, takes)
+      }
+    }
+  }
+}
+
+// Rule 4. No two rows read as the same clip, on one list or on two.
+spec fn lists_no_clip_twice(tables: Tables) -> Bool {
+  every actor, rows in tables.recording_lists {
+    every other_actor, other_rows in tables.recording_lists {
+      every at, row in rows {
+        every other_at, other_row in other_rows {
+          every clip: Clip {
+            if lists(row, clip) and lists(other_row, clip) {
+              actor == other_actor and at == other_at
+            }
+          }
+        }
+      }
+    }
+  }
+}
+
+// Rule 6. Each take's file is either played or called unused, and no other file is called unused.
+spec fn tells_unused_from_played(tables: Tables, takes: [Take]) -> Bool {
+  (every logged in takes {
+    (any row in tables.audio_map { row.get(2) == logged.file })
+      != (any row in tables.unused_takes { row.get(0) == logged.file })
+  })
+    and every row in tables.unused_takes {
+      any logged in takes { row.get(0) == logged.file and shows(row, 2, logged.wording) }
+    }
+}
+
+spec fn is_recorded(clip: Clip, takes: [Take]) -> Bool {
+  any logged in takes { logged.status is not :rejected and logged.clip == clip }
+}
+
+// Whether the cells in a row of a recording list read as this clip.
+spec fn lists(row: [Text], clip: Clip) -> Bool {
+  opaque
+
+  if row.size != 7 { return false }
+  wording = Wording { character: row[2], language: row[3], delivery: row[4], text: row[5] }
+  wording.reads_as(clip)
+}
