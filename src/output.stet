@@ -11,6 +11,20 @@ pub data ForeignFile { name: Text }
 pub fn save(folder: Path, files: [Report]) {
   claim before file_trees.save_tree_with(_, _, _) { foreign_file returned none }
 
+  // The folder that's replaced was listed first, and each thing in it was found to be replaceable.
+  claim before file_trees.save_tree_with(target, _, _) {
+    target == folder
+      and last entries_in(listed) returned entries
+      and listed == folder
+      and every entry in entries { is_replaceable(listed, entry) returned true }
+  }
+
+  claim never uses files except [
+    files.read,
+    file_trees.save_tree_with,
+    file_trees.TreeWriter.add_file,
+  ]
+
   if foreign_file(folder) is some(name) { fail ForeignFile { name } }
 
   options = system.TreeOptions {
@@ -37,6 +51,18 @@ fn foreign_file(folder: Path) -> Text? {
 }
 
 fn is_replaceable(folder: Path, entry: io.Entry) -> Bool {
+  // It's a plain file with a report's name, or a .DS_Store.
+  claim if succeeds and result {
+    entry.stat.kind is :file
+      and (entry.name == ".DS_Store" or reports.header_for(entry.name) is not none)
+  }
+
+  // A report is read, unless it has gone, and nobody has logged a take in it.
+  claim if succeeds and result and entry.name != ".DS_Store" {
+    io.read failed io.Error { reason: :missing, .. }
+      or any io.read(_) returned contents { reports.is_untouched(entry.name, contents) }
+  }
+
   if entry.stat.kind is not :file { return false }
   if entry.name == ".DS_Store" { return true }  // A Mac leaves this in a folder that it has shown.
 

@@ -53,6 +53,13 @@ pub fn header_for(name: Str) -> Text? {
 
 // Whether a file is a report that still has its columns, and in which nobody has logged a take.
 pub fn is_untouched(name: Str, contents: [u8]) -> Bool {
+  claim if result and name.starts_with(list_prefix) {
+    contents.utf8() is some(text)
+      and text.strip_prefix(list_header) is some(body)
+      and csv.rows(body, ',') returns rows
+      and every row in rows { row.size >= 2 and row[0] == "" and row[1] == "" }
+  }
+
   header = header_for(name) else return false
   text = contents.utf8() else return false
   body = text.strip_prefix(header) else return false
