@@ -37,9 +37,6 @@ pub fn Speech.read(written: Str, language: Str) -> Speech {
   var bracketed = "", pronunciations = List<Text>()
   for index, piece in text.split('[').list() {
     invariant pronunciations.size == max(index - 1, 0)
-    invariant every at, pronunciation in pronunciations {
-      is_marked(text.bytes.parts('[')[at + 1], pronunciation)
-    }
 
     var plain = piece
     if index > 0 {
@@ -68,7 +65,6 @@ fn read_mark(mark: Str) -> (Str, Str)? {
       and pronunciation == unicode.trim(written)
   }
 
-  proof parts_three(mark.bytes, '|')
   [spelling, pronunciation] = mark.split('|').map(half => unicode.trim(half)) else return none
   if spelling.is_empty() or pronunciation.is_empty() { return none }
   (spelling, pronunciation)

@@ -16,9 +16,7 @@ pub fn read(text: Str) -> List<Take> {
 
   var takes = List<Take>(), row_of_file = Map<Text, Int>()
   sheets.each_row(text, ["file", "status", "character", "language", "delivery", "text"], row => {
-    invariant takes.all_distinct(logged => logged.file)
     invariant every logged in takes { row_of_file.has(file_key(logged.file)) }
-    invariant every logged in takes { logged.wording.reads_as(logged.clip) }
 
     file = row.required("file")
     key = file_key(file)

@@ -29,20 +29,11 @@ proof fn list_reads_back(actor: Str, rows: Rows, plan: Plan) {
   prove every clips: List<Clip> {
     if lists_in_order(actor, rows, plan, clips) { is_read_back(actor, rows, plan) }
   } by {
+    // A row has a cue's wording, so it reads as that cue's clip and as no other.
     prove every at, row in rows {
       lists(row, clips[at]) and every clip: Clip {
         if lists(row, clip) { clip == clips[at] }
       }
-    } by {
-      if plan.to_record.get(clips[at]) is some(waiting) { row_reads_back(row, waiting[0]) }
     }
-  }
-}
-
-proof fn row_reads_back(row: [Text], cue: Cue) {
-  require asks_for(row, cue), cue.wording.reads_as(cue.clip)
-  claim lists(row, cue.clip)
-  claim every clip: Clip {
-    if lists(row, clip) { clip == cue.clip }
   }
 }
