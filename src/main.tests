@@ -50,6 +50,32 @@ test "a sheet that's wrong or missing leaves the old plan" with scenarios {
   })
 }
 
+test "the first sheet that has mistakes stops the run, and all of them are listed" with scenarios {
+  with_tool(() => {
+    write_file("script", script_header + "hi,Owl,en,,\n,Owl,en,,Bye")
+    write_file("takes", log_header + "1.wav,,Owl,en,,Hello")
+    expect run_command(command) == refusal(
+      1,
+      "script: row 2: the text is blank\nstill-to-record: script: row 3: the line is blank",
+    )
+    expect read_file("plan/audio-map.csv") is none
+  })
+}
+
+test "a wrong option is refused" with scenarios {
+  with_tool(() => {
+    expect run_command("--script script --out plan").exit_code == 2
+  })
+}
+
+test "an actor's name can't control the terminal" with scenarios {
+  with_tool(() => {
+    write_file("cast", "character,language,actor\nOwl,en,Ann\u{1b}[2J")
+    finished = run_command(command)
+    expect finished.stdout.contains("Ann") and not finished.stdout.contains("\u{1b}")
+  })
+}
+
 fn in_the_way(name: Str) -> CommandResult {
   refusal(2, "won't replace plan: \"{name}\" isn't a report or has been edited, so move it first")
 }

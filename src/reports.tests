@@ -44,6 +44,18 @@ test "a spreadsheet won't run a line as a formula" {
   expect recording_list(plan_of("a,Owl,en,,-ing"), "Ann").contents.contains("'-ing")
 }
 
+test "a spreadsheet won't turn a line into a date" {
+  expect recording_list(plan_of("a,Owl,en,,3-1"), "Ann").contents.contains("'3-1")
+}
+
+test "the reports for programs have their cells unaltered" {
+  log = log_header + "=1.wav,approved,Owl,en,,-ing\n=2.wav,rejected,Owl,en,,-ed"
+  expect render(Tables.of(plan_of("@a,Owl,en,,-ing", log), [])).map(report => report.contents) == [
+    map_header + "@a,,=1.wav,approved,Owl,en,,-ing\n",
+    unused_header + "=2.wav,rejected,Owl,en,,-ed\n",
+  ]
+}
+
 test "a list that's filled in and logged leaves nothing to record" {
   text = each("-ing", "= 4", "1/2", "3-1", "007", "True", "'Tis", `"Say ""hi"", +1"`, "[é|name]")
   row = "a,Owl,en,,{text}"

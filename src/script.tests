@@ -59,3 +59,7 @@ test "the app's ids keep their apostrophes" {
   cues = read("line,character,language,delivery,text\n'90s-quiz,Owl,en,,\{era}", lists, cast)
   expect cues.map(cue => "{cue.line} {cue.items}") == ["'90s-quiz era='80s"]
 }
+
+test "case counts in the app's ids" {
+  expect read_rows("a,Owl,en,,Hi\nA,Owl,en,,Ho").map(cue => cue.line) == ["a", "A"]
+}

@@ -93,3 +93,38 @@ test "any text is refused, or keeps a pronunciation for each mark" (text: Text) 
   expect speech.pronunciations.size == text.count("[")
   expect speech.pronunciations.size == speech.words.count("]")
 }
+
+test "only the punctuation that NOTES.md names is ignored" {
+  ignored = `.,!¡¿…—。、，！"“”„«»`
+  kept = `?？#$%&'()*+-/:;<=>@\^_~’‘–·×÷€`
+  for sign in ignored.chars { expect sound_alike("one{sign} two", "one two") }
+  for sign in kept.chars { expect not sound_alike("one{sign} two", "one two") }
+  expect sound_alike("好吗？", "好吗?")
+}
+
+type Word = a | an | cat | cats | ca | t
+type Pause = space | comma | full_stop
+
+fn sentence(words: [(Word, Pause)]) -> Text {
+  var text = "Say "
+  for (word, pause) in words {
+    text.add(
+      word.name + match pause {
+        :space => " "
+        :comma => ","
+        :full_stop => ". "
+      }
+    )
+  }
+
+  text
+}
+
+test "texts sound alike only if they have the same words in the same order" (
+  start: List<(Word, Pause)>,
+  first: List<(Word, Pause)>,
+  second: List<(Word, Pause)>,
+) {
+  expect sound_alike(sentence(start + first), sentence(start + second))
+    == (first.map(said => said.0) == second.map(said => said.0))
+}

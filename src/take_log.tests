@@ -26,6 +26,13 @@ test "a rejected file can't be approved by another row" {
   }
 }
 
+test "a file is the same however its accents are written" {
+  again = each("É.wav", "e\u{301}.wav")
+  expect read_rows("{again},approved,Owl,en,,Hi\né.wav,rejected,Owl,en,,Hi") fails Invalid {
+    problems: [`row 3: the file "é.wav" is already logged in row 2`],
+  }
+}
+
 test "a take can't be a template" {
   expect read_rows(`a.wav,approved,Owl,en,,{number}`) fails Invalid {
     problems: [`row 2: in "{number}": braces belong only around a slot in the script's text`],

@@ -17,3 +17,8 @@ test "items that the map couldn't tell apart are refused" {
     ],
   }
 }
+
+test "case counts in an item's name" {
+  lists = lists_of("letter,en,a,small a,\nletter,en,A,big A,")
+  expect lists.find("letter", "en").map(item => item.name) == ["a", "A"]
+}

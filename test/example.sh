@@ -1,6 +1,7 @@
 #!/bin/sh
 # Runs the built program on the example, and again once the actors have recorded their lists.
 set -eu
+umask 022
 here=$(dirname "$0")
 cp "$here"/../example/*.csv .
 
@@ -11,6 +12,7 @@ run() {
 run > summary
 grep -qx '14 clips needed: 7 reused, 7 to record' summary
 diff "$here/expected" plan
+ls -l plan/audio-map.csv | grep -q '^-rw-r--r--'  # Others on the team can read the reports.
 
 # As README.md says: copy the lists' whole rows to the log, and fill in the file and the status.
 awk 'FNR > 1 { sub(/^[^,]*,[^,]*/, "new-" NR ".wav,approved"); print }' \
