@@ -48,12 +48,25 @@ A run replaces the whole `--out` folder, so don't keep edits there. It refuses a
 It exits with 0 once the reports are saved, with 1 for mistakes in a sheet, which it lists by row, with 2 for a wrong option, an input that it can't read or a folder that it refuses, and with 3 if saving fails.
 
 ## What's proved and what's tested
-These are proved of the plan, for any expanded script and any log:
-- A reused take is in the log, isn't rejected, and has the line's words, marked pronunciations, character, language and delivery.
-- Every clip that's needed has a take or is to be recorded.
-- A clip is to be recorded only if a line needs it and it has no usable take.
-- No file that's called unused is played, and every other take's file is.
+**The reports' rows** are proved to keep these rules, whatever lines, takes and cast were read. They're stated in src/rules.stet, and the reports that a run saves are made from those rows.
+- The map plays only a logged take that isn't rejected. It has the line's character, language and delivery, and its text reads as the same words in that language.
+- That take's text and the line's have the same pronunciations written in their marks, in the same order. So `[a|name]` never stands in for `[a|sound]`.
+- Of the takes that fit, the map has the last approved one, or else the last unreviewed one.
+- Each line, and each filling of a template, is in the map if it has a usable take. Otherwise its clip is on the list of the actor who is cast for it.
+- A list has only its actor's clips that a line needs and that have no usable take. No two rows read as the same clip, on one list or on two.
+- Each take's file is either in the map or among the unused takes, and never both.
 
-It's also proved that the folder is replaced only after the search for other files has found none.
+It's also proved that no two takes have exactly the same file name, and that the plan gives each unused take the right reason.
 
-The rest is only tested: reading the sheets, expanding templates, working out a text's words and marks, that search, and writing the plan out with each clip once, on the right actor's list. The whole command is compared with a simple model. It's also run through simulated kills, power cuts, disk faults and a second run at the same time.
+**The folder** is proved to be replaced only after it was listed, and each thing in it was found to be a plain file that's a .DS_Store or a report. A recording list counts only if no row has a file or a status. Nothing else in the program changes a file.
+
+**The proofs stop at these jobs, which are only tested:**
+- Reading the sheets, which includes that no row is skipped and who is cast as whom, and expanding templates.
+- Working out a text's words: which punctuation and capitals are ignored, and which letters a mark is on. That a Turkish `[I|name]` isn't `[i|name]` is part of this.
+- A list's order and its `lines` cell, and the summary.
+- Writing the rows as CSV under the right file names, and knowing a report again by its name and header.
+- Refusing an input that's in `--out`, and saving all of the reports or none.
+
+The tests compare all of the reports and the summary with a simple model, on generated scripts that have templates and two languages. They run the command through simulated kills, power cuts, disk faults and a second run at the same time. Scripts run the built program on the example, where they log its lists as described above, on links, and on a script that expands to 150,000 lines.
+
+Nothing protects a file that's put in `--out`, or edited there, while a run is saving.
