@@ -4,11 +4,13 @@ import error
 import io
 import printf
 import ./cast { Cast }
+import ./matching
 import ./output
 import ./reports
 import ./rules
 import ./script
 import ./sheets
+import ./tables { Tables }
 import ./take_log
 import ./word_lists { WordLists }
 
@@ -30,9 +32,9 @@ claim before output.save(_, files) {
   last Cast.read(_) returned voices
     and last script.read(_, _, _) returned cues
     and last take_log.read(_) returned takes
-    and last reports.render(tables) returned rendered
+    and last reports.render(rows) returned rendered
     and rendered == files
-    and rules.are_kept(tables, cues, takes, voices)
+    and rules.are_kept(rows, cues, takes, voices)
 }
 
 claim never uses files except [files.read, output.save]
@@ -84,7 +86,8 @@ fn run(options: Options) {
   cues = read_sheet(options.script, out, text => script.read(text, lists, voices))
   takes = read_sheet(options.takes, out, text => take_log.read(text))
 
-  tables = rules.tables_for(cues, takes, voices)
+  tables = Tables.of(matching.plan(cues, takes), voices.actors())
+  proof rules.tables_keep_them(cues, takes, voices)
   save(out, reports.render(tables))
   for line in reports.summary(tables).lines() { Console.print(printf.replace_control_chars(line)) }
 }

@@ -7,18 +7,14 @@ import ./tables { Rows, Tables, asks_for, is_list_for, lists_in_order, plays, sh
 
 part proofs/rules
 
-// Works out the reports' rows.
-pub fn tables_for(cues: [Cue], takes: [Take], voices: Cast) -> Tables {
-  proved require every cue in cues {
+// The rules hold of the tables that are made from any cues and takes that were read.
+pub proof fn tables_keep_them(cues: [Cue], takes: [Take], voices: Cast) {
+  require every cue in cues {
     cue.wording.reads_as(cue.clip) and voices.actor_for(cue.clip.role) == cue.actor
   }
 
-  proved require every logged in takes { logged.wording.reads_as(logged.clip) }
-  claim plays_only_the_right_take(result, cues, takes)
-  claim leaves_no_line_silent(result, cues, takes, voices)
-  claim lists_only_what_is_missing(result, cues, takes, voices)
-  claim lists_no_clip_twice(result)
-  claim tells_unused_from_played(result, takes)
+  require every logged in takes { logged.wording.reads_as(logged.clip) }
+  claim are_kept(Tables.of(matching.plan(cues, takes), voices.actors()), cues, takes, voices)
 
   plan = matching.plan(cues, takes)
   made = Tables.of(plan, voices.actors())
@@ -32,7 +28,11 @@ pub fn tables_for(cues: [Cue], takes: [Take], voices: Cast) -> Tables {
     list_reads_back(actor, rows, plan)
   }
 
-  made
+  prove plays_only_the_right_take(made, cues, takes)
+  prove leaves_no_line_silent(made, cues, takes, voices)
+  prove lists_only_what_is_missing(made, cues, takes, voices)
+  prove lists_no_clip_twice(made)
+  prove tells_unused_from_played(made, takes)
 }
 
 pub spec fn are_kept(tables: Tables, cues: [Cue], takes: [Take], voices: Cast) -> Bool {
