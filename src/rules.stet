@@ -28,6 +28,7 @@ pub proof fn tables_keep_them(cues: [Cue], takes: [Take], voices: Cast) {
     list_reads_back(actor, rows, plan)
   }
 
+  // Each rule is proved by itself, so that a failure names the one that broke.
   prove plays_only_the_right_take(made, cues, takes)
   prove leaves_no_line_silent(made, cues, takes, voices)
   prove lists_only_what_is_missing(made, cues, takes, voices)
