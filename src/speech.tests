@@ -59,6 +59,14 @@ test "Turkish has two letters where English has I" {
   expect sound_alike("[I|name]", "[i|name]", "en")
 }
 
+test "Turkish has both letters whatever the sheets call it" {
+  language = each("turkish", "türkçe", "tur", "tr (turkey)")
+  expect not sound_alike("[I|name]", "[i|name]", language)
+  expect not sound_alike("Ilık", "ilık", language)
+}
+
+test "a final sigma has a name of its own" { expect not sound_alike("[ς|name]", "[σ|name]", "el") }
+
 test "a malformed text is refused" {
   mark = each("[a]", "[a|", "a|b", "a]", "[|b]", "[a| ]", "[a|b|c]", "[[a|b]|c]", "[a|b]]")
   expect Speech.read(mark, "en") fails :bad_mark
