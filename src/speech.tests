@@ -67,6 +67,23 @@ test "Turkish has both letters whatever the sheets call it" {
 
 test "a final sigma has a name of its own" { expect not sound_alike("[ς|name]", "[σ|name]", "el") }
 
+test "no two small letters sound alike, in any alphabet" {
+  language = each("en", "tr", "greek")
+  var letter_by_speech = Map<Speech, Char>()
+  for code in 0..0x2_0000 {
+    letter = Char.of(u32(code)) else continue
+    if not unicode.is_lower(letter) or unicode.nfc("{letter}") != "{letter}" { continue }
+    for text in ["[{letter}|name]", "{letter}a"] {
+      expect letter_by_speech.get_or_insert(Speech.read(text, language), letter) == letter
+    }
+  }
+}
+
+test "in a language that isn't known, I is taken for neither i nor ı" (name: Text) {
+  language = "{each("tur", "aze", "crh", "language ")}{name}"
+  expect not sound_alike("[I|name]", "[{each("i", "ı")}|name]", language)
+}
+
 test "a malformed text is refused" {
   mark = each("[a]", "[a|", "a|b", "a]", "[|b]", "[a| ]", "[a|b|c]", "[[a|b]|c]", "[a|b]]")
   expect Speech.read(mark, "en") fails :bad_mark
