@@ -18,7 +18,7 @@
 ## Other rules
 - The punctuation that's ignored is full stops, commas, exclamation marks, ¿, ellipses, long dashes and double quotes. Any other sign counts, so "c-a-t" isn't "cat". So does a full stop beside a digit, a comma between digits, and anything in a mark.
 - Outside a mark, a capital is ignored only if it opens a word and a small letter follows it. So "A" isn't "a", and "US" isn't "us". In a mark, the spelling's case is ignored, but the pronunciation's counts.
-- I and i are different letters in Turkish and Azerbaijani. Those are known only by the codes tr and az, alone or as in tr-TR, and not by a name such as "Turkish".
+- I is the capital of ı in the languages tr, az, kk and tt, and of i in "English" and under any other two-letter code, alone or as in es-MX. Under any other name it matches only I.
 - Numbers aren't spelled out, so "2" isn't "two".
 - Case is ignored in the names of characters, languages, deliveries, actors, lists and columns, and in statuses. It counts in the ids of lines and items.
 - A line's id may appear once in each language, and an item once in each list and language. An item's id can't have a semicolon.

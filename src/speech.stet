@@ -106,12 +106,13 @@ fn small_letters(text: Str, language: Str) -> Text {
 }
 
 fn small_letter(letter: Char, language: Str) -> Char {
-  match letter {
-    'I' if has_dotless_i(language) => 'ı'
-    'İ' if has_dotless_i(language) => 'i'
-    else => unicode.fold_char(letter)
-  }
+  if letter == 'I' { small_i(language) else letter } else { unicode.lower_char(letter) }
 }
 
-// In Turkish and Azerbaijani, I and i are two different letters.
-fn has_dotless_i(language: Str) -> Bool { language.cut('-').0.cut('_').0 is "tr" | "az" }
+// I is the capital of ı in Turkish and its relatives, and of i elsewhere. Returns none if the
+// language isn't known, since the sheets may call Turkish anything.
+fn small_i(language: Str) -> Char? {
+  code = language.cut('-').0.cut('_').0
+  if code is "tr" | "az" | "kk" | "tt" { return 'ı' }
+  if code.size == 2 or code.starts_with("english") { 'i' } else { none }
+}

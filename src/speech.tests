@@ -53,10 +53,10 @@ test "a letter's name is never its sound" {
 test "punctuation is spoken when it's marked" { expect not sound_alike("[!|name]", "[,|name]") }
 
 test "Turkish has two letters where English has I" {
-  language = each("tr", "tr-tr", "az_az")
+  language = each("tr", "tr-tr", "az_az", "kk-latn", "tt")
   expect not sound_alike("[I|name]", "[i|name]", language)
   expect sound_alike("[I|name] İl", "[ı|name] il", language)
-  expect sound_alike("[I|name]", "[i|name]", "en")
+  expect sound_alike("[I|name]", "[i|name]", each("en", "es-mx", "english", "english (uk)"))
 }
 
 test "Turkish has both letters whatever the sheets call it" {
