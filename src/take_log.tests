@@ -53,6 +53,11 @@ test "a stray comma doesn't cut a take's text short" {
   }
 }
 
+test "nor does it if the rest of the text lands in the column for lines" {
+  header = "file,status,character,language,delivery,text,lines\n"
+  expect read(header + "a.wav,approved,Owl,en,,Well done, Sam!") fails Invalid { .. }
+}
+
 test "a file's name keeps its apostrophe" {
   takes = read_rows("'90s.wav,approved,Owl,en,,'-ing\n90s.wav,rejected,Owl,en,,Hi")
   expect takes.map(logged => "{logged.file} {logged.wording.text}")
