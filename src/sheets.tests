@@ -26,3 +26,21 @@ test "every bad row is reported, by the number that a spreadsheet shows" {
     ],
   }
 }
+
+type Word = well | done | sam
+type Commas = Int where 0 <= it <= 3
+
+test "a text that's typed without quotes is read whole or refused" (
+  first: Word,
+  others: List<Word>,
+  later_columns: Commas,
+  closing_commas: Commas,
+) {
+  text = ([first] + others).map(word => word.name).join(", ")
+  sheet = "id,text{",".repeat(later_columns)}\n1,{text}{",".repeat(closing_commas)}"
+  if others.is_empty() and later_columns == closing_commas {
+    expect texts_in(sheet) == [text]
+  } else {
+    expect texts_in(sheet) fails Invalid { .. }
+  }
+}
