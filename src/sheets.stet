@@ -45,6 +45,11 @@ pub fn each_row(text: Str, columns: [Str], handle: fn(Row) fails Mistake) {
     while reader.next() {
       row = current_row(reader)
       if row.cells.is_empty() { continue }
+      if is_text_split(reader) {
+        problems.push("row {row.number}: {split_text_advice}")
+        continue
+      }
+
       handle(row) catch mistake { problems.push("row {row.number}: {mistake.message}") }
     }
   } catch csv.ParseError(e) {
@@ -66,6 +71,17 @@ fn open(text: Str, columns: [Str]) -> csv.Reader {
   }
 
   reader
+}
+
+const split_text_advice =
+  "the cell after the text opens with a space: put the whole text in quotes, or drop that space"
+
+// A row that's typed as `…,Well done, Sam!` has the right number of cells if it leaves out an empty
+// last one. Only the space gives it away, and not even that if the text has one before it too.
+fn is_text_split(reader: csv.Reader) -> Bool {
+  at = reader.names.find("text") else return false
+  next = reader.row.get(at + 1) else return false
+  next.starts_with(" ") and not next.is_blank() and not reader.row[at].starts_with(" ")
 }
 
 fn current_row(reader: csv.Reader) -> Row {

@@ -44,3 +44,8 @@ test "a text that's typed without quotes is read whole or refused" (
     expect texts_in(sheet) fails Invalid { .. }
   }
 }
+
+test "other spaces around a cell aren't taken for a stray comma" {
+  row = each("1, Hi, fine", "1,Hi, ", "1,Hi ,fine ")
+  expect texts_in("id,text,notes\n{row}") == ["Hi"]
+}

@@ -55,7 +55,11 @@ test "a stray comma doesn't cut a take's text short" {
 
 test "nor does it if the rest of the text lands in the column for lines" {
   header = "file,status,character,language,delivery,text,lines\n"
-  expect read(header + "a.wav,approved,Owl,en,,Well done, Sam!") fails Invalid { .. }
+  expect read(header + "a.wav,approved,Owl,en,,Well done, Sam!") fails Invalid {
+    problems: [
+      "row 2: the cell after the text opens with a space: put the whole text in quotes, or drop that space",
+    ],
+  }
 }
 
 test "a file's name keeps its apostrophe" {
