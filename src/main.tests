@@ -62,6 +62,19 @@ test "the first sheet that has mistakes stops the run, and all of them are liste
   })
 }
 
+test "an apostrophe that opens a text is part of it" with scenarios {
+  with_tool(() => {
+    write_file("lists", "list,language,item,text\nera,en,90,'90s music")
+    write_file("script", script_header + "play,Owl,en,,Play \{era}\none,Owl,en,,'1' is one")
+    write_file("takes", log_header + "1.wav,approved,Owl,en,,Play '90s music")
+    expect run_command(command + " --lists lists") == CommandResult {
+      stdout: "2 clips needed: 1 reused, 1 to record\n  Ann: 1\n0 takes unused\n",
+    }
+
+    expect saved_rows("record-ann.csv")[0][5].ends_with("'1' is one")
+  })
+}
+
 test "a wrong option is refused" with scenarios {
   with_tool(() => {
     expect run_command("--script script --out plan").exit_code == 2
