@@ -105,6 +105,12 @@ test "whatever its text, a clip that's logged from its list isn't listed again" 
   expect matching.plan(cues, take_log.read(filled_in(matching.plan(cues, [])))).to_record.is_empty()
 }
 
+test "an opening apostrophe is dropped only if a list would put it back" (signs: List<Sign>) {
+  typed = "'" + signs.map(sign => sign.text).join("")
+  plan = plan_of(for_programs([["a", "Owl", "en", "", typed]]))
+  expect csv.rows(recording_list(plan, "Ann").contents, ',')[1][5].starts_with("'")
+}
+
 // Returns Ann's list, with a take logged in its first row.
 fn filled_in(plan: Plan) -> Text {
   changes: List<csv.Change> = [:set(2, 0, "new.wav"), :set(2, 1, "approved")]
