@@ -28,5 +28,5 @@
 - Cells may be separated by commas, semicolons or tabs. A row with more or fewer cells than its header is a mistake, since a stray comma may have cut its text short. So is one where the cell after the text opens with a space and the text doesn't.
 - The log's `lines` column is optional, and is ignored.
 - Every actor in the cast gets a list, even an empty one. It's sorted by language, character and delivery, and then follows the script. Two actors whose names would give the same file name are refused.
-- A recording list is for a spreadsheet, so a cell such as "-ing" gets a ' before it, which is dropped again when it's read. So is a ' that opens a text with a digit in it, as in "'90s music", but never one in a file's name or the id of a line or an item. The other two reports are for programs, and their cells are unaltered.
+- A recording list is for a spreadsheet, so a cell such as "-ing" gets a ' before it, which is dropped again when it's read. An opening ' that a list wouldn't have added is kept, as in "'90s music", and so is any in a file's name or the id of a line or an item. The other two reports are for programs, and their cells are unaltered.
 - `--out` can't be a link or hold an input, and the folder above it has to exist. A .DS_Store in it is dropped.

@@ -105,10 +105,15 @@ test "whatever its text, a clip that's logged from its list isn't listed again" 
   expect matching.plan(cues, take_log.read(filled_in(matching.plan(cues, [])))).to_record.is_empty()
 }
 
-test "an opening apostrophe is dropped only if a list would put it back" (signs: List<Sign>) {
-  typed = "'" + signs.map(sign => sign.text).join("")
-  plan = plan_of(for_programs([["a", "Owl", "en", "", typed]]))
-  expect csv.rows(recording_list(plan, "Ann").contents, ',')[1][5].starts_with("'")
+test "an opening apostrophe is kept unless a list would have added it" (signs: List<Sign>) {
+  rest = signs.map(sign => sign.text).join("")
+
+  // The test above has the ones that a list adds, also to a text that it guards after a comma.
+  listed = csv.rows(for_people([[rest, csv.unescape_formula(rest)]]), ',')[0]
+  if listed.any(cell => cell.starts_with("'")) { return }
+
+  plan = plan_of(for_programs([["a", "Owl", "en", "", "'{rest}"]]))
+  expect plan.pairings[0].cue.wording.text.starts_with("'")
 }
 
 // Returns Ann's list, with a take logged in its first row.

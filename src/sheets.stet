@@ -90,10 +90,22 @@ fn current_row(reader: csv.Reader) -> Row {
     // A row may have been pasted from a recording list, which writes "-ing" as "'-ing". But no list
     // writes a file's name or an id in these columns, and the app needs those exactly.
     column = reader.names[at]
-    unescaped = if column is "file" | "line" | "item" { cell } else { csv.unescape_formula(cell) }
+    unescaped = if column is "file" | "line" | "item" { cell } else { without_guards(cell) }
     trimmed = unicode.trim(unescaped)
     if not trimmed.is_empty() { cells[column] = trimmed }
   }
 
   Row { number: reader.row_number, cells }
+}
+
+// The library would also drop the apostrophe of "'90s music", though no list puts one there.
+fn without_guards(cell: Str) -> Text {
+  bare = csv.unescape_formula(cell)
+  if cell.starts_with("'") and not is_listed_with_apostrophe(bare) { "'{bare}" } else { bare }
+}
+
+fn is_listed_with_apostrophe(text: Text) -> Bool {
+  var writer = csv.Writer.for_people(',', [csv.ColumnFormat.words])
+  writer.write_row([text])
+  writer.take_text().trim_prefix("\"").starts_with("'")
 }
