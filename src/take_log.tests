@@ -20,7 +20,7 @@ test "a status is never guessed" {
 }
 
 test "a rejected file can't be approved by another row" {
-  again = each("owl/a.wav", "Owl/A.WAV", "./owl//a.wav", `owl\a.wav`)
+  again = each("owl/a.wav", "Owl/A.WAV", "./owl//a.wav", `owl\a.wav`, "fox/../owl/a.wav")
   expect read_rows("{again},approved,Owl,en,,Hi\nowl/a.wav,rejected,Owl,en,,Hi") fails Invalid {
     problems: [`row 3: the file "owl/a.wav" is already logged in row 2`],
   }
