@@ -26,6 +26,23 @@ test "a rejected file can't be approved by another row" {
   }
 }
 
+// Each of these leads back to the folder that it starts in.
+table Detour  | path: Str {
+  dot         | "./"
+  slashes     | ".//"
+  backslash   | `.\`
+  down_and_up | "fox/../"
+  two_deep    | `Fox\./old//..\../`
+}
+
+test "a file is the same whichever way leads to it" (first: List<Detour>, second: List<Detour>) {
+  start = each("", "../", "../../", "/")
+  before = first.map(detour => detour.path).join("")
+  after = second.map(detour => detour.path).join("")
+  expect file_key("{start}{before}owl/{after}a.wav") == file_key("{start}owl/a.wav")
+  expect file_key("{before}{each("../", "../../", "owl/")}{after}a.wav") != file_key("a.wav")
+}
+
 test "a file is the same however its accents are written" {
   again = each("É.wav", "e\u{301}.wav")
   expect read_rows("{again},approved,Owl,en,,Hi\né.wav,rejected,Owl,en,,Hi") fails Invalid {
