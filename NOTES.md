@@ -22,7 +22,7 @@
 - Numbers aren't spelled out, so "2" isn't "two".
 - Case is ignored in the names of characters, languages, deliveries, actors, lists and columns, and in statuses. It counts in the ids of lines and items.
 - A line's id may appear once in each language, and an item once in each list and language. An item's id can't have a semicolon.
-- A file may be logged once, however its case or slashes are written. The audio files are never opened, so a missing one isn't noticed.
+- A file may be logged once, however its case or slashes are written, and with any `..` in its path. The audio files are never opened, so a missing one isn't noticed.
 - A blank or unknown status, or a blank cell that a slot needs, is a mistake and is never guessed.
 - Sheets are read in the order cast, lists, script, takes. The first that has mistakes stops the run, and nothing is written.
 - Cells may be separated by commas, semicolons or tabs. A row with more or fewer cells than its header is a mistake, since a stray comma may have cut its text short. So is one where the cell after the text opens with a space and the text doesn't.

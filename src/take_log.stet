@@ -41,5 +41,14 @@ fn read_status(word: Str) -> Status {
 // Gives one key to the spellings of a path that a Mac or Windows takes for the same file.
 fn file_key(file: Str) -> Text {
   path = unicode.name_key(file).replace("\\", "/")
-  path.split('/').filter(name => name != "" and name != ".").join("/")
+  var names = List<Str>()
+  for name in path.split('/') {
+    match name {
+      "" | "." => {}
+      ".." if names.last() is some(folder) and folder != ".." => _ = names.pop()
+      else => names.push(name)
+    }
+  }
+
+  names.join("/")
 }
