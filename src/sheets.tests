@@ -8,6 +8,9 @@ test "a sheet is read however a spreadsheet saved it" {
   sheet = each(
     "id,text\n1,\"[a|x], [b|y]\"\n",
     "\u{feff} Text ;ID;Notes\r\n [a|x], [b|y] ;1;fine\r\n;;\r\n",
+    "id;text;notes, dates, fees, etc.\n1;[a|x], [b|y];",
+    "id;text;\"studio\nnotes\"\n1;[a|x], [b|y];",
+    "\u{feff}\nid;text\n1;[a|x], [b|y]",
     "\nid\ttext\n\n1\t[a|x], [b|y]",
   )
   expect texts_in(sheet) == ["[a|x], [b|y]"]
