@@ -16,6 +16,26 @@ test "a sheet is read however a spreadsheet saved it" {
   expect texts_in(sheet) == ["[a|x], [b|y]"]
 }
 
+table Sign   | text: Str {
+  comma      | ", "
+  semicolon  | ";"
+  tab        | "\t"
+  bar        | "|"
+  quote      | `"`
+  line_break | "\n"
+  word       | "notes"
+}
+
+test "another column's heading doesn't change how a sheet is read" (signs: List<Sign>) {
+  separator: csv.Separator = each(',', ';', '\t', '|')
+  at = each(0..=2)
+  var header: List<Text> = ["id", "text"], row: List<Text> = ["1", "[a|x], [b|y]"], sheet = ""
+  header.insert(at, signs.map(sign => sign.text).join(""))
+  row.insert(at, "")
+  for cells in [header, row] { csv.add_exact_row(edit sheet, cells, separator) }
+  expect texts_in(sheet) == ["[a|x], [b|y]"]
+}
+
 expect texts_in("id,text\n1,'-ing\n2,'Tis\n") == ["-ing", "'Tis"]
 expect texts_in("id,text\n").is_empty()
 expect texts_in("id,txet\n") fails Invalid { problems: [`the header has no "text" column`] }
