@@ -25,7 +25,7 @@
 - A file may be logged once, however its case or slashes are written, and with any `..` in its path. The audio files are never opened, so a missing one isn't noticed.
 - A blank or unknown status, or a blank cell that a slot needs, is a mistake and is never guessed.
 - Sheets are read in the order cast, lists, script, takes. The first that has mistakes stops the run, and nothing is written.
-- Cells may be separated by commas, semicolons or tabs. A row with more or fewer cells than its header is a mistake, since a stray comma may have cut its text short. So is one where the cell after the text opens with a space and the text doesn't.
+- Cells may be separated by commas, semicolons, tabs or bars. A row with more or fewer cells than its header is a mistake, since a stray comma may have cut its text short. So is one where the cell after the text opens with a space and the text doesn't.
 - The log's `lines` column is optional, and is ignored.
 - Every actor in the cast gets a list, even an empty one. It's sorted by language, character and delivery, and then follows the script. Two actors whose names would give the same file name are refused.
 - A recording list is for a spreadsheet, so a cell such as "-ing" gets a ' before it, which is dropped again when it's read. An opening ' that a list wouldn't have added is kept, as in "'90s music", and so is any in a file's name or the id of a line or an item. The other two reports are for programs, and their cells are unaltered.

@@ -62,8 +62,7 @@ pub fn each_row(text: Str, columns: [Str], handle: fn(Row) fails Mistake) {
 fn open(text: Str, columns: [Str]) -> csv.Reader {
   from text
 
-  // Only the header is asked, since the other rows may be full of the bars in pronunciation marks.
-  var reader = csv.named_reader(text, csv.guess_separator(text.trim_start().cut('\n').0))
+  var reader = csv.named_reader(text, separator_of(text, columns))
   reader.rename_columns(name => unicode.name_key(name))
   missing = columns.filter(column => not reader.names.has(column))
   if not missing.is_empty() {
@@ -71,6 +70,21 @@ fn open(text: Str, columns: [Str]) -> csv.Reader {
   }
 
   reader
+}
+
+// Returns the separator that finds the most of these columns in the header.
+fn separator_of(text: Str, columns: [Str]) -> csv.Separator {
+  // A tab wins a tie, since the others would trim it from the headings.
+  separators: List<csv.Separator> = ['\t', ',', ';', '|']
+  var best: csv.Separator = ',', most_found = 0
+  for separator in separators {
+    var reader = csv.reader(text, separator)
+    _ = reader.next() catch _ { continue }  // The header's quotes don't fit this separator.
+    found = reader.row.count(name => columns.has(unicode.name_key(name)))
+    if found > most_found { (best, most_found) = (separator, found) }
+  }
+
+  best
 }
 
 const split_text_advice =

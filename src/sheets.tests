@@ -11,6 +11,7 @@ test "a sheet is read however a spreadsheet saved it" {
     "id;text;notes, dates, fees, etc.\n1;[a|x], [b|y];",
     "id;text;\"studio\nnotes\"\n1;[a|x], [b|y];",
     "\u{feff}\nid;text\n1;[a|x], [b|y]",
+    "id\t, \ttext\n1\t\t[a|x], [b|y]",
     "\nid\ttext\n\n1\t[a|x], [b|y]",
   )
   expect texts_in(sheet) == ["[a|x], [b|y]"]
