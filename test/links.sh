@@ -22,6 +22,15 @@ run 3 takes.csv linked-plan
 grep -q "it's a link" errors
 [ -L linked-plan ]
 
+# A link is named as what's in the way, wherever it leads.
+for target in .. ../cast.csv ../summary nowhere shortcut; do
+  ln -s "$target" plan/shortcut
+  run 2 takes.csv plan
+  grep -q "\"shortcut\" isn't a report" errors
+  [ "$(wc -l < errors)" -eq 1 ]
+  rm plan/shortcut
+done
+
 ln -s audio-map.csv plan/.DS_Store
 run 2 takes.csv plan
 grep -q "isn't a report" errors
