@@ -38,8 +38,10 @@ pub fn save(folder: Path, files: [Report]) {
   })
 }
 
+// Links in the folder aren't followed, since `save` refuses them anyway.
 pub fn holds(folder: Path, file: Path) -> Bool {
-  entries_in(folder).any(entry => io.is_same_file("{folder}/{entry.name}", file))
+  entries_in(folder)
+    .any(entry => entry.stat.kind is :file and io.is_same_file("{folder}/{entry.name}", file))
 }
 
 fn entries_in(folder: Path) -> List<io.Entry> {
