@@ -100,6 +100,7 @@ test "a folder with other files in it isn't replaced" with scenarios {
     "unused-takes.csv",
     "record-deals.csv",
     "audio/1.wav",
+    ".git/config",
     ".DS_Store/1.wav",
     "audio-map.csv/1.wav",
   )

@@ -41,10 +41,20 @@ pub fn save(folder: Path, files: [Report]) {
 // Links in the folder aren't followed, since `save` refuses them anyway.
 pub fn holds(folder: Path, file: Path) -> Bool {
   entries_in(folder)
-    .any(entry => entry.stat.kind is :file and io.is_same_file("{folder}/{entry.name}", file))
+    .any(entry => entry.stat.kind is :file and io.is_same_file(path_of(folder, entry), file))
 }
 
+fn path_of(folder: Path, entry: io.Entry) -> Path { "{folder}/{entry.name}" }
+
 fn entries_in(folder: Path) -> List<io.Entry> {
+  // Nothing that the disk lists is left out, and only a missing folder passes for an empty one.
+  claim if succeeds {
+    io.list failed io.Error { reason: :missing, .. }
+      or (last io.list(_) returned entries and identical(entries, result))
+  }
+
+  claim before io.list(listed) { listed == folder }
+
   io.list(folder) catch io.Error { reason: :missing, .. } { [] }
 }
 
@@ -65,15 +75,16 @@ fn is_replaceable(folder: Path, entry: io.Entry) -> Bool {
       or any io.read(_) returned contents { reports.is_untouched(entry.name, contents) }
   }
 
+  // What's read is that report, and not another file.
+  claim before io.read(path, _) { path == path_of(folder, entry) }
+
   if entry.stat.kind is not :file { return false }
   if entry.name == ".DS_Store" { return true }  // A Mac leaves this in a folder that it has shown.
 
   if reports.header_for(entry.name) is none { return false }
 
   // Another run may have just replaced the folder.
-  contents = io.read("{folder}/{entry.name}") catch io.Error { reason: :missing, .. } {
-    return true
-  }
+  contents = io.read(path_of(folder, entry)) catch io.Error { reason: :missing, .. } { return true }
 
   reports.is_untouched(entry.name, contents)
 }
