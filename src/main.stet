@@ -37,6 +37,12 @@ claim before output.save(_, files) {
     and rules.are_kept(rows, cues, takes, voices)
 }
 
+// Each sheet is parsed from the whole of the file that was just read.
+claim before Cast.read(text) { last io.read_text returned whole and whole == text }
+claim before WordLists.read(text) { last io.read_text returned whole and whole == text }
+claim before script.read(text, _, _) { last io.read_text returned whole and whole == text }
+claim before take_log.read(text) { last io.read_text returned whole and whole == text }
+
 claim never uses files except [files.read, output.save]
 
 // Why a run stopped, with what to tell the user.

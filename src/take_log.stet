@@ -34,6 +34,9 @@ pub fn read(text: Str) -> List<Take> {
 }
 
 fn read_status(word: Str) -> Status {
+  // A status is known by its name alone, so "not approved" never passes for approved.
+  claim if succeeds { result.name == word.lower_ascii() }
+
   Status.from_name(word.lower_ascii())
     else fail Mistake { message: "the status \"{word}\" isn't approved, unreviewed or rejected" }
 }
