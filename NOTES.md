@@ -5,6 +5,10 @@
 - **Which edits leave the spoken words the same?** Here, spacing, a word's opening capital and sentence punctuation do, so "Well done!" fits "Well done." A question mark doesn't. In doubt a line is recorded again, since that costs less than a child hearing the wrong thing.
 - **May a take that nobody has reviewed be reused?** SPEC.md bars only rejected takes, so it may, and the map shows its status.
 - **What happens when a character is recast?** SPEC.md doesn't pair by actor, so the former actor's takes are reused until they're marked as rejected.
+- **May the command write beside `--out`?** A file that's put in that folder while a run is saving is lost, against rule 7. To keep it, a run would have to set the old folder aside and search it afterwards, and so needs leave to edit the folder above.
+- **Should a sign that's nearly always silent ever count?** Today "1—5" fits "1, 5", `6"` fits "6", "Polish" fits "polish" and "Sí, ¿vienes?" fits "¿Sí, vienes?", unless a mark tells them apart. In the other direction, "Count to 3." doesn't fit "Count to 3!" in any language, for the sake of German's "3.".
+- **Should the log's `lines` column have to be empty?** A row that's typed with no quotes and no last cell, as in `…,I see 1,000 ants`, is logged as "I see 1", since no space gives the comma away. Refusing it would mean clearing that cell in every pasted row.
+- **How many clips may a template have?** There's no limit, so four slots of 100 items each would use up the memory before anything is written.
 
 ## Rules that must always hold
 1. A child never hears the wrong clip: a reused take has the line's spoken words, character, language and delivery.
@@ -20,13 +24,13 @@
 - Outside a mark, a capital is ignored only if it opens a word and a small letter follows it. So "A" isn't "a", and "US" isn't "us". In a mark, the spelling's case is ignored, but the pronunciation's counts.
 - I is the capital of ı in the languages tr, az, kk and tt, and of i in "English" and under any other two-letter code, alone or as in es-MX. Under any other name it matches only I.
 - Numbers aren't spelled out, so "2" isn't "two".
-- Case is ignored in the names of characters, languages, deliveries, actors, lists and columns, and in statuses. It counts in the ids of lines and items.
+- Case is ignored in the names of characters, languages, deliveries, actors, lists and columns, and in statuses. It counts in the ids of lines and items. Names pair I with i in every language, so the Turkish "AYI" isn't "Ayı".
 - A line's id may appear once in each language, and an item once in each list and language. An item's id can't have a semicolon.
 - A file may be logged once, however its case or slashes are written, and with any `..` in its path. The audio files are never opened, so a missing one isn't noticed.
 - A blank or unknown status, or a blank cell that a slot needs, is a mistake and is never guessed.
-- Sheets are read in the order cast, lists, script, takes. The first that has mistakes stops the run, and nothing is written.
+- Sheets are read in the order cast, lists, script, takes. The first that has mistakes stops the run, and nothing is written. A misplaced quote or a wrong number of cells is reported by its line in the file, and hides the mistakes after it.
 - Cells may be separated by commas, semicolons, tabs or bars. A row with more or fewer cells than its header is a mistake, since a stray comma may have cut its text short. So is one where the cell after the text opens with a space and the text doesn't.
 - The log's `lines` column is optional, and is ignored.
 - Every actor in the cast gets a list, even an empty one. It's sorted by language, character and delivery, and then follows the script. Two actors whose names would give the same file name are refused.
 - A recording list is for a spreadsheet, so a cell such as "-ing" gets a ' before it, which is dropped again when it's read. An opening ' that a list wouldn't have added is kept, as in "'90s music", and so is any in a file's name or the id of a line or an item. The other two reports are for programs, and their cells are unaltered.
-- `--out` can't be a link or hold an input, and the folder above it has to exist. A .DS_Store in it is dropped.
+- `--out` can't be `.` or a link, or hold an input, and the folder above it has to exist. A .DS_Store in it is dropped.

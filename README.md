@@ -15,7 +15,7 @@ That writes the reports to tmp/plan, and prints:
     3 takes unused
 
 ## What it reads
-Each input is a UTF-8 CSV file with a header. Columns may be in any order, and there may be others.
+Each input is a UTF-8 CSV file with a header. Columns may be in any order, and there may be others. Name each language by its two-letter code, such as en or es-MX. If you type a row by hand, put quotes around a text that has a comma.
 
 | Option | Columns | |
 |-|-|-|
@@ -45,7 +45,7 @@ A slot can be in a mark, as in `[{letter}|sound]`.
 
 A run replaces the whole `--out` folder, so don't keep edits there. It refuses a folder that has other files in it, or a recording list in which takes were logged.
 
-It exits with 0 once the reports are saved, with 1 for mistakes in a sheet, which it lists by row, with 2 for a wrong option, an input that it can't read or a folder that it refuses, and with 3 if saving fails.
+It exits with 0 once the reports are saved, with 1 for mistakes in a sheet, which it lists by row, with 2 for a wrong option, an input that it can't read or a folder that it refuses, and with 3 if saving fails. If the reports were saved but the summary can't be printed, it exits with 101, or with 141 for a closed pipe.
 
 ## What's proved and what's tested
 **The reports' rows** are proved to keep these rules, whatever lines, takes and cast were read. They're stated in src/rules.stet, and the reports that a run saves are made from those rows.
@@ -56,12 +56,12 @@ It exits with 0 once the reports are saved, with 1 for mistakes in a sheet, whic
 - A list has only its actor's clips that a line needs and that have no usable take. No two rows read as the same clip, on one list or on two.
 - Each take's file is either in the map or among the unused takes, and never both.
 
-It's also proved that no two takes have exactly the same file name, and that the plan gives each unused take the right reason.
+It's also proved that each sheet's parser is given all of the file that was read, that a status is only known by its own name, that no two takes have exactly the same file name, and that the plan gives each unused take the right reason.
 
-**The folder** is proved to be replaced only after it was listed, and each thing in it was found to be a plain file that's a .DS_Store or a report. A recording list counts only if no row has a file or a status. Nothing else in the program changes a file.
+**The folder** is proved to be replaced only if it's missing, or each thing that the disk listed in it was found to be a plain file that's a .DS_Store or has a report's name. A recording list counts only if it was read and no row has a file or a status, or if it had gone by then. Nothing else in the program changes a file.
 
 **The proofs stop at these jobs, which are only tested:**
-- Reading the sheets, which includes that no row is skipped and who is cast as whom, and expanding templates.
+- Reading the sheets, which includes that no row is skipped, which file is which sheet, which cell is in which column and who is cast as whom, and expanding templates.
 - Working out a text's words: which punctuation and capitals are ignored, and which letters a mark is on. That a Turkish `[I|name]` isn't `[i|name]` is part of this.
 - A list's order and its `lines` cell, and the summary.
 - Writing the rows as CSV under the right file names, and knowing a report again by its name and header.
@@ -69,4 +69,4 @@ It's also proved that no two takes have exactly the same file name, and that the
 
 The tests compare all of the reports and the summary with a simple model, on generated scripts that have templates and two languages. They run the command through simulated kills, power cuts, disk faults and a second run at the same time. Scripts run the built program on the example, where they log its lists as described above, on links, and on a script that expands to 150,000 lines.
 
-Nothing protects a file that's put in `--out`, or edited there, while a run is saving.
+Nothing protects a file that's put in `--out`, or edited there, while a run is saving. A copy of a list under a name that an actor could have, such as record-ann-old.csv, is removed like the list of an actor who has left.
