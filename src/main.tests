@@ -75,6 +75,35 @@ test "an apostrophe that opens a text is part of it" with scenarios {
   })
 }
 
+test "inches and ranges aren't given the takes of bare numbers" with scenarios {
+  with_tool(() => {
+    write_file(
+      "script",
+      script_header + """
+        range,Owl,en,,Count 1—5
+        inches,Owl,en,,"6\"\"\"
+        six,Owl,en,,6
+        go,Owl,en,,Ready—3 hops!
+        seven,Owl,en,,7”
+        """,
+    )
+    write_file(
+      "takes",
+      log_header + """
+        1.wav,approved,Owl,en,,"Count 1, 5"
+        2.wav,approved,Owl,en,,6
+        3.wav,approved,Owl,en,,"Ready, 3 hops."
+        4.wav,approved,Owl,en,,"7\"\"\"
+        """,
+    )
+    expect run_command(command) == CommandResult {
+      stdout: "5 clips needed: 3 reused, 2 to record\n  Ann: 2\n1 take unused\n",
+    }
+
+    expect saved_rows("record-ann.csv").map(row => row[6]) == ["range", "inches"]
+  })
+}
+
 test "a wrong option is refused" with scenarios {
   with_tool(() => {
     expect run_command("--script script --out plan").exit_code == 2
