@@ -13,6 +13,7 @@ test "an edit that can't be heard keeps the speech" {
     ("Quoi\u{a0}?", "Quoi?"),
     ("Éléphant", "e\u{301}le\u{301}phant"),
     ("1, 2, 3", "1 2 3"),
+    (`6"Tall`, "6” tall"),
     ("[A|name]", "[a|name]."),
   )
   expect sound_alike(first, second)
@@ -29,6 +30,7 @@ test "an edit that may be heard changes the speech" {
     ("3.", "3"),
     ("1,000", "1, 000"),
     ("-3", "3"),
+    ("Say “6”", "Say 6"),
     ("2 + 2", "2 - 2"),
     ("papá", "papa"),
   )
@@ -125,6 +127,39 @@ test "only the punctuation that NOTES.md names is ignored" {
   for sign in ignored.chars { expect sound_alike("one{sign} two", "one two") }
   for sign in kept.chars { expect not sound_alike("one{sign} two", "one two") }
   expect sound_alike("好吗？", "好吗?")
+}
+
+// What stands before or after a sign.
+table Neighbor | before: Str | after: Str | is_digit: Bool {
+  nothing      | ""          | ""         | false
+  letter       | "a"         | "b"        | false
+  digit        | "1"         | "5"        | true
+  arabic_digit | "١"         | "٥"        | true
+  spaced_digit | "1 "        | " 5"       | false
+  marked_digit | "[1|one]"   | "[5|five]" | false
+}
+
+// Returns what a listener hears of a sign, given which of its sides have a digit.
+table heard(sign: Char, follows_digit: Bool, precedes_digit: Bool) -> Str {
+  '.'        | true | _    => "point"
+  '.'        | _    | true => "point"
+  ','        | true | true => "thousand"
+  '—'        | true | true => "to"
+  '"' or '”' | true | _    => "inches"
+  _          | _    | _    => ""
+}
+
+test "two signs sound alike exactly where a listener would hear the same" {
+  language = each("en", "de", "english")
+  (left, right) = (each(Neighbor.all), each(Neighbor.all))
+  signs = ` .,!¡¿…—。、，！"“”„«»`
+  for first in signs.chars {
+    for second in signs.chars {
+      texts = [first, second].map(sign => "say {left.before}{sign}{right.after}")
+      sounds = [first, second].map(sign => heard(sign, left.is_digit, right.is_digit))
+      expect sound_alike(texts[0], texts[1], language) == (sounds[0] == sounds[1])
+    }
+  }
 }
 
 type Word = a | an | cat | cats | ca | t
