@@ -59,12 +59,12 @@ table Phrase    | written: Str      | in_english: Int | in_turkish: Int {
   two_cows      | "two cows"        | 12              | 12
   bir_kedi      | "bir kedi"        | 13              | 13
   iki_kedi      | "iki kedi"        | 14              | 14
-  six           | "6"               | 15              | 15
-  inches        | `6"`              | 16              | 16
-  curly_inches  | "6”"              | 16              | 16
-  range         | "1—5"             | 17              | 17
-  pair          | "1, 5"            | 18              | 18
-  dashed_pair   | "1 — 5"           | 18              | 18
+  six           | "Say 6"           | 15              | 15
+  inches        | `Say 6"`          | 16              | 16
+  curly_inches  | "Say 6”"          | 16              | 16
+  range         | "Say 1—5"         | 17              | 17
+  pair          | "Say 1, 5"        | 18              | 18
+  dashed_pair   | "Say 1 — 5"       | 18              | 18
 }
 
 type Wording = plain(Phrase) | letter_names | letter_sounds | counting

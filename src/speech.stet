@@ -81,6 +81,8 @@ fn without_pauses(text: Str) -> Text {
     match char {
       '.' if follows_digit or precedes_digit => spaced.push('.')  // In German, "3." is "third".
       ',' if follows_digit and precedes_digit => spaced.push(',')
+      '—' if follows_digit and precedes_digit => spaced.push_char('—')  // "1—5" is "one to five".
+      '"' | '”' if follows_digit => spaced.add(`" `)  // 6" is "six inches", and ends the word.
       '.' | ',' | '!' | '¡' | '¿' | '…' | '—' | '。' | '、' | '，' | '！' => spaced.push(' ')
       '"' | '“' | '”' | '„' | '«' | '»' => spaced.push(' ')
       '?' | '？' => spaced.add(" ? ")
