@@ -7,6 +7,7 @@ import ./model { Model }
 
 const script_header = "line,character,language,delivery,text\n"
 const log_header = "file,status,character,language,delivery,text\n"
+const list_header = "\u{feff}file,status,character,language,delivery,text,lines\n"
 const command = "--script script --takes takes --cast cast --out plan"
 const after_recasting = "--script rewrite --takes takes --cast recast --out plan"
 
@@ -148,6 +149,39 @@ test "a copy of a report under another name isn't replaced" with scenarios {
     write_file("plan/{name}", list)
     expect run_command(command) == in_the_way(name)
     expect read_file("plan/{name}") == list
+  })
+}
+
+fn nobodys_list(name: Str) -> CommandResult {
+  refusal(
+    2,
+    "won't replace plan: \"{name}\" isn't the list of anyone in the cast, so move or delete it first",
+  )
+}
+
+test "a copy of a list stops the run, even if an actor could have its name" with scenarios {
+  with_tool(() => {
+    list = list_header + ",,Owl,en,,Good morning!,hi\n"
+    write_file("plan/record-ann-old.csv", list)
+    expect run_command(command) == nobodys_list("record-ann-old.csv")
+    expect read_file("plan/record-ann-old.csv") == list
+    expect read_file("plan/audio-map.csv") is none
+  })
+}
+
+test "the list of an actor who has left is removed only if it has no rows" with scenarios {
+  with_tool(() => {
+    write_file("takes", log_header)
+    write_file("plan/record-ann.csv", list_header + ",,Owl,en,,Good morning!,hi\n")
+    write_file("plan/record-cy.csv", list_header)
+    expect run_command(command) == CommandResult {
+      stdout: "2 clips needed: 0 reused, 2 to record\n  Ann: 2\n0 takes unused\n",
+    }
+
+    expect read_file("plan/record-cy.csv") is none
+    expect run_command(after_recasting) == nobodys_list("record-ann.csv")
+    expect saved_rows("record-ann.csv").map(row => row[6]) == ["hi", "bye"]
+    expect read_file("plan/record-bo.csv") is none
   })
 }
 
