@@ -185,6 +185,56 @@ test "the list of an actor who has left is removed only if it has no rows" with 
   })
 }
 
+// One of these names starts with another.
+table Actor | written: Str | list: Str {
+  ann       | "Ann"        | "record-ann.csv"
+  ann_old   | "Ann Old"    | "record-ann-old.csv"
+  ines      | "INÉS"       | "record-inés.csv"
+}
+
+table OldList | body: Str                          | has_rows: Bool {
+  header_only | ""                                 | false
+  blank_line  | "\n"                               | false
+  blank_cells | ",,,,,,\n"                         | true
+  unended_row | ",,Owl,en,,Hi,a"                   | true
+  two_rows    | ",,Owl,en,,Hi,a\n,,Owl,en,,Ho,b\n" | true
+}
+
+fn saved_lists() -> List<Text?> { Actor.all.map(actor => read_file("plan/{actor.list}")) }
+
+test "a list that has rows only ever gives way to the same actor's new one" (
+  old_lists: Map<Actor, OldList>,
+  owl: Actor,
+  fox: Actor,
+) with scenarios {
+  with_tool(() => {
+    write_file("cast", "character,language,actor\nOwl,en,{owl.written}\nFox,en,{fox.written}")
+    for actor, list in old_lists { write_file("plan/{actor.list}", list_header + list.body) }
+    before = saved_lists()
+    at_risk = old_lists.keys().filter(actor => {
+      actor != owl and actor != fox and old_lists.get(actor)?.has_rows == true
+    })
+
+    finished = run_command(command)
+    if at_risk.is_empty() {
+      expect finished.exit_code == 0
+      expect saved_lists() == Actor.all.map(actor => {
+        if actor == owl {
+          some(list_header + ",,Owl,en,,Bye!,bye\n")
+        } else if actor == fox {
+          some(list_header + "")
+        } else {
+          none
+        }
+      })
+    } else {
+      expect at_risk.any(actor => finished == nobodys_list(actor.list))
+      expect saved_lists() == before
+      expect read_file("plan/audio-map.csv") is none
+    }
+  })
+}
+
 test "the file that a Mac leaves in the folder is dropped" with scenarios {
   with_tool(() => {
     write_file("plan/.DS_Store", "icons")
