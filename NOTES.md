@@ -18,6 +18,7 @@
 5. No line is left silent: every clip that the script expands to is in the map or on a recording list.
 6. A take is called unused exactly when the map doesn't use it.
 7. A run never destroys my other files, and never leaves half of a new plan beside half of an old one.
+8. A run never removes a list that has rows, except to replace it with the same actor's new one.
 
 ## Other rules
 - The punctuation that's ignored is full stops, commas, exclamation marks, ¿, ellipses, long dashes and double quotes. Any other sign counts, so "c-a-t" isn't "cat". So does a full stop beside a digit, a comma or a long dash with a digit directly on each side, and anything in a mark.
@@ -34,4 +35,5 @@
 - The log's `lines` column is optional, and is ignored.
 - Every actor in the cast gets a list, even an empty one. It's sorted by language, character and delivery, and then follows the script. Two actors whose names would give the same file name are refused.
 - A recording list is for a spreadsheet, so a cell such as "-ing" gets a ' before it, which is dropped again when it's read. An opening ' that a list wouldn't have added is kept, as in "'90s music", and so is any in a file's name or the id of a line or an item. The other two reports are for programs, and their cells are unaltered.
+- A list is known as an actor's by its file name alone, so record-ann-old.csv is replaced if an "Ann Old" is in the cast. A row of blank cells counts as a row, and an empty line doesn't. If several files are in the way, a run names the first.
 - `--out` can't be `.` or a link, or hold an input, and the folder above it has to exist. A .DS_Store in it is dropped.

@@ -43,7 +43,7 @@ A slot can be in a mark, as in `[{letter}|sound]`.
 - **record-ACTOR.csv** has each clip that the actor must record, with the lines that need it. To log new takes, copy its whole rows to the end of the log, and fill in `file` and `status` there. So give the log a list's columns, in the same order and with `lines` last, as example/takes.csv has them.
 - **unused-takes.csv** has every other take, and why it isn't used.
 
-A run replaces the whole `--out` folder, so don't keep edits there. It refuses a folder that has other files in it, or a recording list in which takes were logged.
+A run replaces the whole `--out` folder, so don't keep edits there. It refuses a folder that has other files in it, or a recording list in which takes were logged. It also refuses a list that has rows and belongs to nobody in the cast, such as your own copy or that of an actor who has left, until you move or delete it. If such a list has only its header, it's removed.
 
 It exits with 0 once the reports are saved, with 1 for mistakes in a sheet, which it lists by row, with 2 for a wrong option, an input that it can't read or a folder that it refuses, and with 3 if saving fails. If the reports were saved but the summary can't be printed, it exits with 101, or with 141 for a closed pipe.
 
@@ -58,7 +58,7 @@ It exits with 0 once the reports are saved, with 1 for mistakes in a sheet, whic
 
 It's also proved that each sheet's parser is given all of the file that was read, that a status is only known by its own name, that no two takes have exactly the same file name, and that the plan gives each unused take the right reason.
 
-**The folder** is proved to be replaced only if it's missing, or each thing that the disk listed in it was found to be a plain file that's a .DS_Store or has a report's name. A recording list counts only if it was read and no row has a file or a status, or if it had gone by then. Nothing else in the program changes a file.
+**The folder** is proved to be replaced only if it's missing, or each thing that the disk listed in it was found to be a plain file that's a .DS_Store or has a report's name. A recording list counts only if it was read and no row has a file or a status, or if it had gone by then. One that has rows counts only if a new report has the same name. Nothing else in the program changes a file.
 
 **The proofs stop at these jobs, which are only tested:**
 - Reading the sheets, which includes that no row is skipped, which file is which sheet, which cell is in which column and who is cast as whom, and expanding templates.
@@ -69,4 +69,4 @@ It's also proved that each sheet's parser is given all of the file that was read
 
 The tests compare all of the reports and the summary with a simple model, on generated scripts that have templates and two languages. They run the command through simulated kills, power cuts, disk faults and a second run at the same time. Scripts run the built program on the example, where they log its lists as described above, on links, and on a script that expands to 150,000 lines.
 
-Nothing protects a file that's put in `--out`, or edited there, while a run is saving. A copy of a list under a name that an actor could have, such as record-ann-old.csv, is removed like the list of an actor who has left.
+Nothing protects a file that's put in `--out`, or edited there, while a run is saving.

@@ -71,6 +71,9 @@ fn read_sheet<T: Owned>(
 fn save(out: cli.File, files: [reports.Report]) {
   output.save(out.path(), files) catch e {
     fail match e {
+      output.ForeignFile(file) if reports.is_nobodys_list(file.name, files) => Failure.cant_start(
+        "won't replace {out.text()}: \"{file.name}\" isn't the list of anyone in the cast, so move or delete it first"
+      )
       output.ForeignFile(file) => Failure.cant_start(
         "won't replace {out.text()}: \"{file.name}\" isn't a report or has been edited, so move it first"
       )

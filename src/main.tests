@@ -22,6 +22,12 @@ fn with_tool(scene: fn()) {
   })
 }
 
+// Leaves a plan in which Ann has nothing to record, so that a run may remove her list.
+fn finish_anns_list() {
+  write_file("all-takes", log_header + "1.wav,approved,Owl,en,,Hello\n2.wav,approved,Owl,en,,Bye")
+  expect run_command("--script script --takes all-takes --cast cast --out plan").exit_code == 0
+}
+
 fn refusal(exit_code: u8, message: Str) -> CommandResult {
   CommandResult { exit_code, stderr: "still-to-record: {message}\n" }
 }
@@ -34,6 +40,7 @@ test "a new plan replaces all of the old one" with scenarios {
 
     expect read_file("plan/record-ann.csv") is some(list) and list.ends_with(",Bye!,bye\n")
 
+    finish_anns_list()
     expect run_command(after_recasting).exit_code == 0
     expect read_file("plan/record-ann.csv") is none
     expect read_file("plan/record-bo.csv") is not none
@@ -136,18 +143,21 @@ test "a folder with other files in it isn't replaced" with scenarios {
   )
   with_tool(() => {
     write_file("plan/{name}", "mine")
-    expect run_command(command) == in_the_way(name.cut('/').0)
+    expect run_command(command)
+      == if name == "record-deals.csv" { nobodys_list(name) } else { in_the_way(name.cut('/').0) }
     expect read_file("plan/{name}") == "mine"
   })
 }
 
 test "a copy of a report under another name isn't replaced" with scenarios {
   name = each("record-ann copy.csv", "record-Ann2.csv", "record-ann.csv.bak", "ann.csv")
+  is_named_like_a_list = name is "record-ann copy.csv" | "record-Ann2.csv"
   with_tool(() => {
     expect run_command(command).exit_code == 0
     list = read_file("plan/record-ann.csv") else panic("Ann is in the cast")
     write_file("plan/{name}", list)
-    expect run_command(command) == in_the_way(name)
+    expect run_command(command)
+      == if is_named_like_a_list { nobodys_list(name) } else { in_the_way(name) }
     expect read_file("plan/{name}") == list
   })
 }
@@ -262,6 +272,7 @@ test "a recording list in which takes were logged isn't replaced" with scenarios
     filled_in = csv.with_changes(list, csv.Writer.for_programs(','), changes)
     write_file("plan/record-ann.csv", filled_in)
     expect run_command(command) == in_the_way("record-ann.csv")
+    expect run_command(after_recasting) == nobodys_list("record-ann.csv")
     expect read_file("plan/record-ann.csv") == filled_in
   })
 }
@@ -283,15 +294,16 @@ test "an input is never replaced" with scenarios {
 
 test "whatever fails, the plan is the old one or the new one" with scenarios {
   with_tool(() => {
-    expect run_command(command).exit_code == 0
+    finish_anns_list()
     check_all_or_nothing(after_recasting)
   })
 }
 
 test "two runs at once act as if one ran after the other" with scenarios {
+  other = each("--script rewrite --takes takes --cast cast --out plan", after_recasting)
   with_tool(() => {
-    expect run_command(command).exit_code == 0
-    check_concurrent(command, after_recasting, busy: ["busy"])
+    finish_anns_list()
+    check_concurrent(command, other, busy: ["busy"])
   })
 }
 

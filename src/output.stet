@@ -1,5 +1,4 @@
-// Saves the reports. The whole folder is replaced in one step, so that it never mixes two plans or
-// keeps the list of an actor who has left.
+// Saves the reports. The whole folder is replaced in one step, so that it never mixes two plans.
 import file_trees
 import io
 import system
@@ -16,7 +15,7 @@ pub fn save(folder: Path, files: [Report]) {
     target == folder
       and last entries_in(listed) returned entries
       and listed == folder
-      and every entry in entries { is_replaceable(listed, entry) returned true }
+      and every entry in entries { is_replaceable(listed, entry, files) returned true }
   }
 
   claim never uses files except [
@@ -25,7 +24,7 @@ pub fn save(folder: Path, files: [Report]) {
     file_trees.TreeWriter.add_file,
   ]
 
-  if foreign_file(folder) is some(name) { fail ForeignFile { name } }
+  if foreign_file(folder, files) is some(name) { fail ForeignFile { name } }
 
   options = system.TreeOptions {
     max_total_bytes: Size.largest(),
@@ -34,6 +33,9 @@ pub fn save(folder: Path, files: [Report]) {
   }
 
   file_trees.save_tree_with(folder, options, (edit tree) => {
+    // A run with another cast may have saved its lists since that search. From here on, none can.
+    if foreign_file(folder, files) is some(name) { fail ForeignFile { name } }
+
     for file in files { tree.add_file(file.name, add => add(file.contents)) }
   })
 }
@@ -58,11 +60,11 @@ fn entries_in(folder: Path) -> List<io.Entry> {
   io.list(folder) catch io.Error { reason: :missing, .. } { [] }
 }
 
-fn foreign_file(folder: Path) -> Text? {
-  entries_in(folder).first_where(entry => not is_replaceable(folder, entry))?.name
+fn foreign_file(folder: Path, files: [Report]) -> Text? {
+  entries_in(folder).first_where(entry => not is_replaceable(folder, entry, files))?.name
 }
 
-fn is_replaceable(folder: Path, entry: io.Entry) -> Bool {
+fn is_replaceable(folder: Path, entry: io.Entry, files: [Report]) -> Bool {
   // It's a plain file with a report's name, or a .DS_Store.
   claim if succeeds and result {
     entry.stat.kind is :file
@@ -75,6 +77,13 @@ fn is_replaceable(folder: Path, entry: io.Entry) -> Bool {
       or any io.read(_) returned contents { reports.is_untouched(entry.name, contents) }
   }
 
+  // A recording list that has rows only gives way to a new one of the same name.
+  claim if succeeds and result and entry.name.starts_with("record-") {
+    files.any(file => file.name == entry.name)
+      or io.read failed io.Error { reason: :missing, .. }
+      or any io.read(_) returned contents { reports.is_empty_list(contents) }
+  }
+
   // What's read is that report, and not another file.
   claim before io.read(path, _) { path == path_of(folder, entry) }
 
@@ -85,6 +94,10 @@ fn is_replaceable(folder: Path, entry: io.Entry) -> Bool {
 
   // Another run may have just replaced the folder.
   contents = io.read(path_of(folder, entry)) catch io.Error { reason: :missing, .. } { return true }
+
+  if reports.is_nobodys_list(entry.name, files) and not reports.is_empty_list(contents) {
+    return false
+  }
 
   reports.is_untouched(entry.name, contents)
 }

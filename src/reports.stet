@@ -69,6 +69,15 @@ pub fn is_untouched(name: Str, contents: [u8]) -> Bool {
   rows.all(row => row is ["", "", ..])
 }
 
+// Whether a file is named like a recording list, and none of these reports would take its place.
+pub fn is_nobodys_list(name: Str, files: [Report]) -> Bool {
+  name.starts_with(list_prefix) and name.ends_with(".csv") and files.all(file => file.name != name)
+}
+
+pub fn is_empty_list(contents: [u8]) -> Bool {
+  contents.strip_prefix(list_header) is some(body) and body.all(byte => byte is '\n' | '\r')
+}
+
 pub fn summary(tables: Tables) -> Text {
   reused = tables.files_played()
   missing = tables.clips_to_record()
