@@ -112,6 +112,59 @@ test "inches and ranges aren't given the takes of bare numbers" with scenarios {
   })
 }
 
+test "a counting lesson is reused when its full stop becomes an exclamation mark" with scenarios {
+  with_tool(() => {
+    write_file("cast", "character,language,actor\nOwl,en,Ann\nOwl,es-MX,Bo")
+    write_file("lists", "list,language,item,text\nn,en,1,1\nn,en,2,2\nn,en,3,3")
+    write_file(
+      "script",
+      script_header + """
+        count,Owl,en,,Count to \{n}!
+        count,Owl,es-MX,,Cuenta hasta 3. ¡Bien!
+        """,
+    )
+    write_file(
+      "takes",
+      log_header + """
+        1.wav,approved,Owl,en,,Count to 1.
+        2.wav,approved,Owl,en,,Count to 2.
+        3.wav,approved,Owl,en,,Count to 3.
+        4.wav,approved,Owl,es-MX,,"Cuenta hasta 3, bien."
+        """,
+    )
+    expect run_command(command + " --lists lists") == CommandResult {
+      stdout: "4 clips needed: 4 reused, 0 to record\n  Ann: 0\n  Bo: 0\n0 takes unused\n",
+    }
+  })
+}
+
+test "a decimal point counts, and so does the full stop of a German ordinal" with scenarios {
+  with_tool(() => {
+    write_file("cast", "character,language,actor\nOwl,en,Ann\nOwl,de,Bo")
+    write_file(
+      "script",
+      script_header + """
+        half,Owl,en,,Say .5
+        more,Owl,en,,Say 3.5
+        four,Owl,en,,Count to 4.
+        again,Owl,en,,Count to 4!
+        three,Owl,de,,Die 3!
+        """,
+    )
+    write_file(
+      "takes",
+      log_header + """
+        1.wav,approved,Owl,en,,Say 5
+        2.wav,approved,Owl,en,,Say 3. 5
+        3.wav,approved,Owl,de,,Die 3.
+        """,
+    )
+    expect run_command(command) == CommandResult {
+      stdout: "4 clips needed: 0 reused, 4 to record\n  Ann: 3\n  Bo: 1\n3 takes unused\n",
+    }
+  })
+}
+
 test "a wrong option is refused" with scenarios {
   with_tool(() => {
     expect run_command("--script script --out plan").exit_code == 2
