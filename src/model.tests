@@ -65,6 +65,8 @@ table Phrase    | written: Str      | in_english: Int | in_turkish: Int {
   range         | "Say 1—5"         | 17              | 17
   pair          | "Say 1, 5"        | 18              | 18
   dashed_pair   | "Say 1 — 5"       | 18              | 18
+  six_stop      | "Say 6."          | 15              | 19
+  point_six     | "Say .6"          | 20              | 20
 }
 
 type Wording = plain(Phrase) | letter_names | letter_sounds | counting

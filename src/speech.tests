@@ -13,6 +13,8 @@ test "an edit that can't be heard keeps the speech" {
     ("Quoi\u{a0}?", "Quoi?"),
     ("Éléphant", "e\u{301}le\u{301}phant"),
     ("1, 2, 3", "1 2 3"),
+    ("3.", "3"),
+    ("It's 3.5.Then 4...", "It's 3.5, then 4"),
     (`6"Tall`, "6” tall"),
     ("[A|name]", "[a|name]."),
   )
@@ -27,7 +29,6 @@ test "an edit that may be heard changes the speech" {
     ("US", "us"),
     ("1.5", "1 5"),
     (".5", "5"),
-    ("3.", "3"),
     ("1,000", "1, 000"),
     ("-3", "3"),
     ("Say “6”", "Say 6"),
@@ -53,6 +54,11 @@ test "a letter's name is never its sound" {
 }
 
 test "punctuation is spoken when it's marked" { expect not sound_alike("[!|name]", "[,|name]") }
+
+test "a mark keeps the full stop after a digit" {
+  expect not sound_alike("[3.|name]", "[3|name]")
+  expect not sound_alike("[a|3.]", "[a|3]")
+}
 
 test "Turkish has two letters where English has I" {
   language = each("tr", "tr-tr", "az_az", "kk-latn", "tt")
@@ -140,26 +146,36 @@ table Neighbor | before: Str | after: Str | is_digit: Bool {
 }
 
 // Returns what a listener hears of a sign, given which of its sides have a digit.
-table heard(sign: Char, follows_digit: Bool, precedes_digit: Bool) -> Str {
-  '.'        | true | _    => "point"
-  '.'        | _    | true => "point"
-  ','        | true | true => "thousand"
-  '—'        | true | true => "to"
-  '"' or '”' | true | _    => "inches"
-  _          | _    | _    => ""
+table heard(sign: Char, follows_digit: Bool, precedes_digit: Bool, may_be_ordinal: Bool) -> Str {
+  '.'        | _    | true | _    => "point"
+  '.'        | true | _    | true => "th"
+  ','        | true | true | _    => "thousand"
+  '—'        | true | true | _    => "to"
+  '"' or '”' | true | _    | _    => "inches"
+  _          | _    | _    | _    => ""
 }
 
 test "two signs sound alike exactly where a listener would hear the same" {
-  language = each("en", "de", "english")
+  (language, may_be_ordinal) = each(("en", false), ("de", true), ("english", true))
   (left, right) = (each(Neighbor.all), each(Neighbor.all))
   signs = ` .,!¡¿…—。、，！"“”„«»`
   for first in signs.chars {
     for second in signs.chars {
       texts = [first, second].map(sign => "say {left.before}{sign}{right.after}")
-      sounds = [first, second].map(sign => heard(sign, left.is_digit, right.is_digit))
+      sounds =
+        [first, second].map(sign => heard(sign, left.is_digit, right.is_digit, may_be_ordinal))
       expect sound_alike(texts[0], texts[1], language) == (sounds[0] == sounds[1])
     }
   }
+}
+
+test "of all the codes, just five ignore the full stop after a number" {
+  ending = each("", "-mx", "_br")
+  letters = "abcdefghijklmnopqrstuvwxyz".char_list()
+  codes = letters.flat_map(first => letters.map(second => "{first}{second}"))
+  expect codes.filter(code => sound_alike("3.", "3!", code + ending))
+    == ["en", "es", "fr", "it", "pt"]
+  expect codes.all(code => not sound_alike("3.", "3!", "{code}t{ending}"))
 }
 
 type Word = a | an | cat | cats | ca | t
