@@ -6,7 +6,7 @@
 - **May a take that nobody has reviewed be reused?** SPEC.md bars only rejected takes, so it may, and the map shows its status.
 - **What happens when a character is recast?** SPEC.md doesn't pair by actor, so the former actor's takes are reused until they're marked as rejected.
 - **May the command write beside `--out`?** A file that's put in that folder while a run is saving is lost, against rule 7. To keep it, a run would have to set the old folder aside and search it afterwards, and so needs leave to edit the folder above.
-- **Should a sign that's nearly always silent ever count?** Today "Polish" fits "polish" and "Sí, ¿vienes?" fits "¿Sí, vienes?", unless a mark tells them apart. In the other direction, "Count to 3." doesn't fit "Count to 3!" in any language, for the sake of German's "3.".
+- **Should a sign that's nearly always silent ever count?** Today "Polish" fits "polish" and "Sí, ¿vienes?" fits "¿Sí, vienes?", unless a mark tells them apart.
 - **Should the log's `lines` column have to be empty?** A row that's typed with no quotes and no last cell, as in `…,I see 1,000 ants`, is logged as "I see 1", since no space gives the comma away. Refusing it would mean clearing that cell in every pasted row.
 - **How many clips may a template have?** There's no limit, so four slots of 100 items each would use up the memory before anything is written.
 
@@ -21,7 +21,8 @@
 8. A run never removes a list that has rows, except to replace it with the same actor's new one.
 
 ## Other rules
-- The punctuation that's ignored is full stops, commas, exclamation marks, ¿, ellipses, long dashes and double quotes. Any other sign counts, so "c-a-t" isn't "cat". So does a full stop beside a digit, a comma or a long dash with a digit directly on each side, and anything in a mark.
+- The punctuation that's ignored is full stops, commas, exclamation marks, ¿, ellipses, long dashes and double quotes. Any other sign counts, so "c-a-t" isn't "cat". So does a full stop directly before a digit, a comma or a long dash with a digit directly on each side, and anything in a mark.
+- A full stop after a digit counts too, since the German "3." is "third", except under the codes en, es, fr, it and pt, alone or as in es-MX or es_MX. Under a name such as "English" it counts.
 - `"` or `”` counts directly after a digit, even where it closes a quotation, and those two match each other. A digit in a mark isn't directly beside a sign outside it.
 - Outside a mark, a capital is ignored only if it opens a word and a small letter follows it. So "A" isn't "a", and "US" isn't "us". In a mark, the spelling's case is ignored, but the pronunciation's counts.
 - I is the capital of ı in the languages tr, az, kk and tt, and of i in "English" and under any other two-letter code, alone or as in es-MX. Under any other name it matches only I.

@@ -48,7 +48,7 @@ pub fn Speech.read(written: Str, language: Str) -> Speech {
     }
 
     if plain.has(']') or plain.has('|') { fail SpeechError.bad_mark }
-    bracketed.add(without_pauses(plain))
+    bracketed.add(without_pauses(plain, language))
   }
 
   words = unicode.words(bracketed).map(word => without_opening_capital(word, language))
@@ -72,14 +72,14 @@ fn read_mark(mark: Str) -> (Str, Str)? {
 
 // Turns unspoken punctuation into spaces. Any sign that isn't named here is kept, as it may change
 // what's said: "c-a-t", "/a/", "2 + 2", "6 : 2", or the semicolon that ends a Greek question.
-fn without_pauses(text: Str) -> Text {
+fn without_pauses(text: Str, language: Str) -> Text {
   chars = text.char_list()
   var spaced = ""
   for at, char in chars {
     follows_digit = chars.get(at - 1) is some(previous) and unicode.is_digit(previous)
     precedes_digit = chars.get(at + 1) is some(next) and unicode.is_digit(next)
     match char {
-      '.' if follows_digit or precedes_digit => spaced.push('.')  // In German, "3." is "third".
+      '.' if precedes_digit or (follows_digit and may_dot_ordinals(language)) => spaced.push('.')
       ',' if follows_digit and precedes_digit => spaced.push(',')
       '—' if follows_digit and precedes_digit => spaced.push_char('—')  // "1—5" is "one to five".
       '"' | '”' if follows_digit => spaced.add(`" `)  // 6" is "six inches", and ends the word.
@@ -93,6 +93,14 @@ fn without_pauses(text: Str) -> Text {
 
   spaced
 }
+
+// In German, "3." is "third". So it may be in any language but these.
+fn may_dot_ordinals(language: Str) -> Bool {
+  code_of(language) is not "en" | "es" | "fr" | "it" | "pt"
+}
+
+// Drops the region from a language such as "es-mx".
+fn code_of(language: Str) -> Str { language.cut('-').0.cut('_').0 }
 
 // "Cat" is said like "cat", but "US" isn't "us", and a lone "A" may not be "a".
 fn without_opening_capital(word: Str, language: Str) -> Text {
@@ -114,7 +122,7 @@ fn small_letter(letter: Char, language: Str) -> Char {
 // I is the capital of ı in Turkish and its relatives, and of i elsewhere. Returns none if the
 // language isn't known, since the sheets may call Turkish anything.
 fn small_i(language: Str) -> Char? {
-  code = language.cut('-').0.cut('_').0
+  code = code_of(language)
   if code is "tr" | "az" | "kk" | "tt" { return 'ı' }
   if code.size == 2 or code.starts_with("english") { 'i' } else { none }
 }
