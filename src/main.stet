@@ -37,6 +37,11 @@ claim before output.save(_, files) {
     and rules.are_kept(rows, cues, takes, voices)
 }
 
+// A script that expands to more than 1,000,000 lines leaves the last reports as they were.
+claim before output.save(_, _) {
+  last script.read(_, _, _) returned cues and cues.size <= 1_000_000
+}
+
 // Each sheet is parsed from the whole of the file that was just read.
 claim before Cast.read(text) { last io.read_text returned whole and whole == text }
 claim before WordLists.read(text) { last io.read_text returned whole and whole == text }
