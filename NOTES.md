@@ -8,7 +8,6 @@
 - **May the command write beside `--out`?** A file that's put in that folder while a run is saving is lost, against rule 7. To keep it, a run would have to set the old folder aside and search it afterwards, and so needs leave to edit the folder above.
 - **Should a sign that's nearly always silent ever count?** Today "Polish" fits "polish" and "Sí, ¿vienes?" fits "¿Sí, vienes?", unless a mark tells them apart.
 - **Should the log's `lines` column have to be empty?** A row that's typed with no quotes and no last cell, as in `…,I see 1,000 ants`, is logged as "I see 1", since no space gives the comma away. Refusing it would mean clearing that cell in every pasted row.
-- **How many clips may a template have?** There's no limit, so four slots of 100 items each would use up the memory before anything is written.
 
 ## Rules that must always hold
 1. A child never hears the wrong clip: a reused take has the line's spoken words, character, language and delivery.
@@ -19,6 +18,7 @@
 6. A take is called unused exactly when the map doesn't use it.
 7. A run never destroys my other files, and never leaves half of a new plan beside half of an old one.
 8. A run never removes a list that has rows, except to replace it with the same actor's new one.
+9. A script that's too large is refused by its row, and my last reports are left as they were.
 
 ## Other rules
 - The punctuation that's ignored is full stops, commas, exclamation marks, ¿, ellipses, long dashes and double quotes. Any other sign counts, so "c-a-t" isn't "cat". So does a full stop directly before a digit, a comma or a long dash with a digit directly on each side, and anything in a mark.
@@ -31,6 +31,7 @@
 - A line's id may appear once in each language, and an item once in each list and language. An item's id can't have a semicolon.
 - A file may be logged once, however its case or slashes are written, and with any `..` in its path. The audio files are never opened, so a missing one isn't noticed.
 - A blank or unknown status, or a blank cell that a slot needs, is a mistake and is never guessed.
+- A row that's refused for the script's size, its id, its cast, a malformed slot or a missing list isn't counted toward the 1,000,000 lines. One whose mistake only shows once it's filled in, such as a bad mark, is counted.
 - Sheets are read in the order cast, lists, script, takes. The first that has mistakes stops the run, and nothing is written. A misplaced quote or a wrong number of cells is reported by its line in the file, and hides the mistakes after it.
 - Cells may be separated by commas, semicolons, tabs or bars. A row with more or fewer cells than its header is a mistake, since a stray comma may have cut its text short. So is one where the cell after the text opens with a space and the text doesn't.
 - The log's `lines` column is optional, and is ignored.

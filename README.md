@@ -38,6 +38,8 @@ Each input is a UTF-8 CSV file with a header. Columns may be in any order, and t
 
 A slot can be in a mark, as in `[{letter}|sound]`.
 
+**A script may expand to 1,000,000 lines** in all. Each plain line and each filling of a template counts as one, even where they share a clip. A row that would take the total past that is a mistake, and isn't counted. A full million short lines take several seconds and about 2 GB of memory.
+
 ## What it writes
 - **audio-map.csv** has the file to play for each line that has a fitting take. For a template, `items` says which clip it is, as in `animal=cat;number=2`. The last approved take is chosen, or else the last unreviewed one.
 - **record-ACTOR.csv** has each clip that the actor must record, with the lines that need it. To log new takes, copy its whole rows to the end of the log, and fill in `file` and `status` there. So give the log a list's columns, in the same order and with `lines` last, as example/takes.csv has them.
@@ -58,15 +60,18 @@ It exits with 0 once the reports are saved, with 1 for mistakes in a sheet, whic
 
 It's also proved that each sheet's parser is given all of the file that was read, that a status is only known by its own name, that no two takes have exactly the same file name, and that the plan gives each unused take the right reason.
 
+**The script's size** is proved too: nothing is saved from a script that expands to more than 1,000,000 lines, and a template's fillings are as many as were counted.
+
 **The folder** is proved to be replaced only if it's missing, or each thing that the disk listed in it was found to be a plain file that's a .DS_Store or has a report's name. A recording list counts only if it was read and no row has a file or a status, or if it had gone by then. One that has rows counts only if a new report has the same name. Nothing else in the program changes a file.
 
 **The proofs stop at these jobs, which are only tested:**
 - Reading the sheets, which includes that no row is skipped, which file is which sheet, which cell is in which column and who is cast as whom, and expanding templates.
+- Refusing just the rows that would pass the limit, and doing so before they're expanded.
 - Working out a text's words: which punctuation and capitals are ignored, and which letters a mark is on. That a Turkish `[I|name]` isn't `[i|name]` is part of this.
 - A list's order and its `lines` cell, and the summary.
-- Writing the rows as CSV under the right file names, and knowing a report again by its name and header.
-- Refusing an input that's in `--out`, and saving all of the reports or none.
+- Writing the rows as CSV under the right file names, and knowing a report again by its name and header. That includes whose list it is, and whether it has rows.
+- Refusing an input that's in `--out`, saving all of the reports or none, and sparing a list that another run has just saved.
 
-The tests compare all of the reports and the summary with a simple model, on generated scripts that have templates and two languages. They run the command through simulated kills, power cuts, disk faults and a second run at the same time. Scripts run the built program on the example, where they log its lists as described above, on links, and on a script that expands to 150,000 lines.
+The tests compare all of the reports and the summary with a simple model, on generated scripts that have templates and two languages. They run the command through simulated kills, power cuts, disk faults and a second run at the same time. Scripts run the built program on the example, where they log its lists as described above, on links, on a log of 100,000 takes, and on scripts at and over the limit.
 
 Nothing protects a file that's put in `--out`, or edited there, while a run is saving.

@@ -30,7 +30,7 @@ Options is cli.Cli { out as "--out DIR" }
 // Whatever is saved was rendered from rows that keep the rules, for the sheets that were read.
 claim before output.save(_, files) {
   last Cast.read(_) returned voices
-    and last script.read(_, _, _) returned cues
+    and last script.read(_, _, _, _) returned cues
     and last take_log.read(_) returned takes
     and last reports.render(rows) returned rendered
     and rendered == files
@@ -39,13 +39,13 @@ claim before output.save(_, files) {
 
 // A script that expands to more than 1,000,000 lines leaves the last reports as they were.
 claim before output.save(_, _) {
-  last script.read(_, _, _) returned cues and cues.size <= 1_000_000
+  last script.read(_, _, _, _) returned cues and cues.size <= 1_000_000
 }
 
 // Each sheet is parsed from the whole of the file that was just read.
 claim before Cast.read(text) { last io.read_text returned whole and whole == text }
 claim before WordLists.read(text) { last io.read_text returned whole and whole == text }
-claim before script.read(text, _, _) { last io.read_text returned whole and whole == text }
+claim before script.read(text, _, _, _) { last io.read_text returned whole and whole == text }
 claim before take_log.read(text) { last io.read_text returned whole and whole == text }
 
 claim never uses files except [files.read, output.save]

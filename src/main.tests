@@ -165,6 +165,25 @@ test "a decimal point counts, and so does the full stop of a German ordinal" wit
   })
 }
 
+test "a script that's too large is refused by its row, and leaves the old plan" with scenarios {
+  (rows, row) = each(
+    (`sum,Owl,en,,{n} plus {n#2} plus {n#3} is {n#4}`, 2),
+    ("hi,Owl,en,,Hello!\n" + `sum,Owl,en,,{n} plus {n#2} is {n#3}`, 3),
+  )
+  with_tool(() => {
+    expect run_command(command).exit_code == 0
+    old_map = read_file("plan/audio-map.csv")
+    numbers = List.filled_by(100, at => "n,en,{at + 1},{at + 1}\n").join("")
+    write_file("lists", "list,language,item,text\n" + numbers)
+    write_file("script", script_header + rows)
+    expect run_command(command + " --lists lists") == refusal(
+      1,
+      "script: row {row}: this row would expand the script to more than 1,000,000 lines",
+    )
+    expect read_file("plan/audio-map.csv") == old_map
+  })
+}
+
 test "a wrong option is refused" with scenarios {
   with_tool(() => {
     expect run_command("--script script --out plan").exit_code == 2

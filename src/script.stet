@@ -2,10 +2,13 @@
 import ./cast { Cast }
 import ./clips { Cue, Role, Wording }
 import ./sheets { Mistake }
-import ./templates
+import ./templates { Template }
 import ./word_lists { WordLists }
 
-pub fn read(text: Str, lists: WordLists, cast: Cast) -> List<Cue> {
+// Each plain line and each filling of a template counts toward `max_lines`.
+pub fn read(text: Str, lists: WordLists, cast: Cast, max_lines: Size = 1_000_000) -> List<Cue> {
+  claim if succeeds { result.size <= max_lines }
+
   // Each cue has the clip that its wording reads as, and the actor who is cast for that clip.
   claim if succeeds {
     every cue in result {
@@ -13,8 +16,10 @@ pub fn read(text: Str, lists: WordLists, cast: Cast) -> List<Cue> {
     }
   }
 
-  var cues = List<Cue>(), row_of_line = Map<(Text, Text), Int>()
+  var cues = List<Cue>(), row_of_line = Map<(Text, Text), Int>(), room = max_lines
   sheets.each_row(text, ["line", "character", "language", "delivery", "text"], row => {
+    invariant cues.size + room <= max_lines
+
     line = row.required("line")
     written = row.wording()
     role = Role(written.character, written.language)
@@ -26,8 +31,15 @@ pub fn read(text: Str, lists: WordLists, cast: Cast) -> List<Cue> {
     actor = cast.actor_for(role)
       else fail Mistake { message: "nobody is cast as {written.character} in {written.language}" }
 
+    template = Template.read(written.text, lists, role.language)
+    count = template.count_up_to(room) else fail Mistake {
+      message: "this row would expand the script to more than {max_lines.with_commas()} lines",
+    }
+
+    room -= count  // Even if a filling has a mistake, so that the limit bounds the work too.
+
     // Marks are read after the slots are filled, so that a slot can be in a mark or bring its own.
-    for expansion in templates.expand(written.text, lists, role.language) {
+    for expansion in template.expand() {
       wording = Wording { ..written, text: expansion.text }
       cues.push(Cue {
         line,

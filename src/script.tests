@@ -1,9 +1,9 @@
 import ./sheets { Invalid }
 
-fn read_rows(rows: Str) -> List<Cue> {
+fn read_rows(rows: Str, max_lines: Size = 1_000_000) -> List<Cue> {
   lists = WordLists.read("list,language,item,text,sound\nletter,en,a,A,[a|æ]\nletter,en,b,B,[b|b]")
   cast = Cast.read("character,language,actor\nOwl,en,Ann\nOwl,es,Inés")
-  read("line,character,language,delivery,text\n{rows}", lists, cast)
+  read("line,character,language,delivery,text\n{rows}", lists, cast, max_lines)
 }
 
 test "a line has a cue in each language, for that language's actor" {
@@ -26,6 +26,56 @@ test "a line that can't be recorded is refused, and not skipped" {
       `row 3: the line "hi" is already in row 2`,
       "row 4: nobody is cast as Olw in en",
       `row 5: in "[A]": a pronunciation is marked as [spelling|pronunciation], as in [a|sound]`,
+    ],
+  }
+}
+
+// A repeated slot adds no lines, and lines that share a clip each count.
+table Sample    | text: Str                        | lines: Int {
+  plain         | "Hi"                             | 1
+  one_slot      | `{letter}`                       | 2
+  repeated_slot | `{letter} {letter.sound}`        | 2
+  three_slots   | `{letter} {letter#2} {letter#3}` | 8
+}
+
+type SmallLimit = Size where it <= 20
+
+test "just the rows that would pass the limit are refused, and they aren't counted" (
+  samples: List<Sample>,
+  limit: SmallLimit,
+) {
+  var rows = "", total = 0, problems = List<Text>()
+  for at, sample in samples {
+    rows.add("{at},Owl,en,,{sample.text}\n")
+    if total + sample.lines <= limit {
+      total += sample.lines
+    } else {
+      problems.push("row {at + 2}: this row would expand the script to more than {limit} lines")
+    }
+  }
+
+  if problems.is_empty() {
+    expect read_rows(rows, limit).size == total
+  } else {
+    expect read_rows(rows, limit) fails Invalid { problems }
+  }
+}
+
+test "a row is refused at once, however many slots it has" {
+  slots = List.filled_by(each(20, 62, 63, 64, 65, 1000), at => "\{letter#{at}}").join(" ")
+  expect read_rows("a,Owl,en,,{slots}\nb,Owl,en,,Hi\nc,Owl,en,,") fails Invalid {
+    problems: [
+      "row 2: this row would expand the script to more than 1,000,000 lines",
+      "row 4: the text is blank",
+    ],
+  }
+}
+
+test "the limit covers every language, and a row whose filling has a mistake" {
+  expect read_rows("a,Owl,en,,[\{letter}]\nb,Owl,es,,Hola", 2) fails Invalid {
+    problems: [
+      `row 2: in "[A]": a pronunciation is marked as [spelling|pronunciation], as in [a|sound]`,
+      "row 3: this row would expand the script to more than 2 lines",
     ],
   }
 }

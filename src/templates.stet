@@ -17,17 +17,59 @@ data CellName { variable: Text, column: Text }
 // An item for each variable.
 type Choice { items: Map<Text, read Item> }
 
+data Variable { name: Text, items: [Item] }
+
+pub type Template { parts: List<Part>, variables: List<Variable> }
+
+pub fn Template.read(text: Str, lists: WordLists, language: Str) -> Template {
+  from lists
+
+  parts = parse(text)
+  var variables = List<Variable>()
+  for name in variables_in(parts) {
+    variables.push(Variable { items: lists.find(name.cut('#').0, language), name })
+  }
+
+  Template { parts, variables }
+}
+
+spec fn ways_to_choose(variables: [Variable]) -> Int {
+  last = variables.last() else return 1
+  ways_to_choose(variables[..variables.size - 1]) * last.items.size
+}
+
+// Counts the expansions without making them, or returns none if there are more than `limit`.
+pub fn Template.count_up_to(self, limit: Size) -> Size? {
+  claim if result is some(count) { count == ways_to_choose(@variables) and count <= limit }
+
+  var count = 1
+  for at, variable in @variables {
+    invariant count == ways_to_choose(@variables[..at])
+
+    // No list is empty, so a count that overflows is past any limit.
+    count = try count.checked_mul(variable.items.size)
+  }
+
+  if count <= limit { count } else { none }
+}
+
 // Returns one expansion for each way to choose the variables' items. A plain text has just one.
-pub fn expand(template: Str, lists: WordLists, language: Str) -> List<Expansion> {
-  parts = parse(template)
+pub fn Template.expand(self) -> List<Expansion> {
+  claim if succeeds { result.size == ways_to_choose(@variables) }
+
   var choices: List<Choice> = [Choice { items: Map() }]
-  for variable in variables_in(parts) {
-    items = lists.find(variable.cut('#').0, language)
+  for at, variable in @variables {
+    invariant choices.size == ways_to_choose(@variables[..at])
+
     var longer = List<Choice>()
-    for choice in choices {
-      for item in items {
+    for choices_done, choice in choices {
+      invariant longer.size == choices_done * variable.items.size
+
+      for items_done, item in variable.items {
+        invariant longer.size == choices_done * variable.items.size + items_done
+
         var extended = choice
-        extended.items[variable] = item
+        extended.items[variable.name] = item
         longer.push(extended)
       }
     }
@@ -37,7 +79,7 @@ pub fn expand(template: Str, lists: WordLists, language: Str) -> List<Expansion>
 
   choices.map(choice => Expansion {
     items: choice.items.map((variable, item) => "{variable}={item.name}").join(";"),
-    text: parts.map(part => choice.fill(part)).join(""),
+    text: @parts.map(part => choice.fill(part)).join(""),
   })
 }
 

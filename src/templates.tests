@@ -10,6 +10,10 @@ const lists_sheet = """
   animal,es,cow,vaca,vaca,vacas,,f,,,,
   """
 
+fn expand(text: Str, lists: WordLists, language: Str) -> List<Expansion> {
+  Template.read(text, lists, language).expand()
+}
+
 fn texts(template: Str, language: Str = "en") -> List<Text> {
   expand(template, WordLists.read(lists_sheet), language).map(expansion => expansion.text)
 }
@@ -52,14 +56,14 @@ test "a slot that can't be filled is refused" {
   }
 }
 
-table Variable  | slot: Str {
+table Slot      | written: Str {
   animal        | `{animal}`
   number        | `{number}`
   second_number | `{number#2}`
 }
 
-test "every choice of items appears exactly once" (slots: List<Variable>) {
-  template = slots.map(variable => variable.slot).join(" ")
+test "every choice of items appears exactly once" (slots: List<Slot>) {
+  template = slots.map(slot => slot.written).join(" ")
   expansions = expand(template, WordLists.read(lists_sheet), "en")
   expect expansions.size == 2.pow(Set.of(slots).size)
   expect Set.of(expansions.map(expansion => expansion.text)).size == expansions.size

@@ -1,5 +1,5 @@
 #!/bin/sh
-# Runs the built program on scripts that expand to just over 1,000,000 lines, and to exactly that.
+# Runs the built program on scripts that expand to more than 1,000,000 lines, and to exactly that.
 set -eu
 
 printf 'character,language,actor\nOwl,en,Ann\n' > cast.csv
@@ -37,6 +37,8 @@ cp -R plan last-plan
 
 million='{n} plus {n#2} is {n#3}'
 refuses 3 "$million" 'Hello!'
+refuses 2 '{n} plus {n#2} plus {n#3} is {n#4}' 'Hello!'
+refuses 2 "$(awk 'BEGIN { for (tag = 0; tag < 100000; tag++) printf "{n#%d} ", tag }')"
 
 run 0 "$million"
 grep -qx '1,000,000 clips needed: 0 reused, 1,000,000 to record' summary
