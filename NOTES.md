@@ -1,13 +1,7 @@
 # Notes
 
 ## Open questions
-- **Must the delivery match?** SPEC.md pairs takes by language and delivery too, but leaves both out of its "only when" sentence. Both must match here, and a blank delivery matches only a blank one.
-- **Which edits leave the spoken words the same?** Here, spacing, a word's opening capital and sentence punctuation do, so "Well done!" fits "Well done." A question mark doesn't. In doubt a line is recorded again, since that costs less than a child hearing the wrong thing.
-- **May a take that nobody has reviewed be reused?** SPEC.md bars only rejected takes, so it may, and the map shows its status.
-- **What happens when a character is recast?** SPEC.md doesn't pair by actor, so the former actor's takes are reused until they're marked as rejected.
-- **May the command write beside `--out`?** A file that's put in that folder while a run is saving is lost, against rule 7. To keep it, a run would have to set the old folder aside and search it afterwards, and so needs leave to edit the folder above.
-- **Should a sign that's nearly always silent ever count?** Today "Polish" fits "polish" and "Sí, ¿vienes?" fits "¿Sí, vienes?", unless a mark tells them apart.
-- **Should the log's `lines` column have to be empty?** A row that's typed with no quotes and no last cell, as in `…,I see 1,000 ants`, is logged as "I see 1", since no space gives the comma away. Refusing it would mean clearing that cell in every pasted row.
+- **Should a digit in a mark make the sign next to that mark count?** A sign counts by the digits directly beside it, and a bracket isn't one. So `[6|six]"` fits `[6|six]`, and in English `3.[5|five]` fits `3, [5|five]`. To be safe, put the sign in the mark.
 
 ## Rules that must always hold
 1. A child never hears the wrong clip: a reused take has the line's spoken words, character, language and delivery.
@@ -16,14 +10,18 @@
 4. Nobody records a clip twice: one that many lines need is listed once, and one that has a usable take isn't listed.
 5. No line is left silent: every clip that the script expands to is in the map or on a recording list.
 6. A take is called unused exactly when the map doesn't use it.
-7. A run never destroys my other files, and never leaves half of a new plan beside half of an old one.
+7. A run never destroys my other files, and never leaves half of a new plan beside half of an old one. This doesn't cover a file that's put in `--out` during a save.
 8. A run never removes a list that has rows, except to replace it with the same actor's new one.
 9. A script that's too large is refused by its row, and my last reports are left as they were.
 
 ## Other rules
+- The delivery must match, and a blank one matches only a blank one.
+- An unreviewed take may be reused, and the map shows its status.
+- A recast character's old takes are reused until they're marked as rejected.
+- Spacing, a word's opening capital and sentence punctuation don't change the spoken words, so "Well done!" fits "Well done.", "Polish" fits "polish" and "Sí, ¿vienes?" fits "¿Sí, vienes?", unless a mark tells them apart. A question mark counts.
 - The punctuation that's ignored is full stops, commas, exclamation marks, ¿, ellipses, long dashes and double quotes. Any other sign counts, so "c-a-t" isn't "cat". So does a full stop directly before a digit, a comma or a long dash with a digit directly on each side, and anything in a mark.
 - A full stop after a digit counts too, since the German "3." is "third", except under the codes en, es, fr, it and pt, alone or as in es-MX or es_MX. Under a name such as "English" it counts.
-- `"` or `”` counts directly after a digit, even where it closes a quotation, and those two match each other. A digit in a mark isn't directly beside a sign outside it.
+- `"` or `”` counts directly after a digit, even where it closes a quotation, and those two match each other.
 - Outside a mark, a capital is ignored only if it opens a word and a small letter follows it. So "A" isn't "a", and "US" isn't "us". In a mark, the spelling's case is ignored, but the pronunciation's counts.
 - I is the capital of ı in the languages tr, az, kk and tt, and of i in "English" and under any other two-letter code, alone or as in es-MX. Under any other name it matches only I.
 - Numbers aren't spelled out, so "2" isn't "two".
@@ -34,8 +32,9 @@
 - A row that's refused for the script's size, its id, its cast, a malformed slot or a missing list isn't counted toward the 1,000,000 lines. One whose mistake only shows once it's filled in, such as a bad mark, is counted.
 - Sheets are read in the order cast, lists, script, takes. The first that has mistakes stops the run, and nothing is written. A misplaced quote or a wrong number of cells is reported by its line in the file, and hides the mistakes after it.
 - Cells may be separated by commas, semicolons, tabs or bars. A row with more or fewer cells than its header is a mistake, since a stray comma may have cut its text short. So is one where the cell after the text opens with a space and the text doesn't.
-- The log's `lines` column is optional, and is ignored.
+- The log's `lines` column is optional, is ignored, and needn't be empty.
 - Every actor in the cast gets a list, even an empty one. It's sorted by language, character and delivery, and then follows the script. Two actors whose names would give the same file name are refused.
 - A recording list is for a spreadsheet, so a cell such as "-ing" gets a ' before it, which is dropped again when it's read. An opening ' that a list wouldn't have added is kept, as in "'90s music", and so is any in a file's name or the id of a line or an item. The other two reports are for programs, and their cells are unaltered.
 - A list is known as an actor's by its file name alone, so record-ann-old.csv is replaced if an "Ann Old" is in the cast. A row of blank cells counts as a row, and an empty line doesn't. If several files are in the way, a run names the first.
+- The command may not write beside `--out`, so it keeps no copy of the old folder. The save itself does build the new one there, in .partial-tree-of-NAME, which a killed run leaves until the next save.
 - `--out` can't be `.` or a link, or hold an input, and the folder above it has to exist. A .DS_Store in it is dropped.

@@ -15,7 +15,7 @@ That writes the reports to tmp/plan, and prints:
     3 takes unused
 
 ## What it reads
-Each input is a UTF-8 CSV file with a header. Columns may be in any order, and there may be others. Name each language by its two-letter code, such as en or es-MX. If you type a row by hand, put quotes around a text that has a comma.
+Each input is a UTF-8 CSV file with a header. Columns may be in any order, and there may be others. Name each language by its two-letter code, such as en or es-MX. If you type a row by hand, put quotes around a text that has a comma. Without them it can be cut short unnoticed: in a log whose last column is `lines`, `…,I see 1,000 ants` is read as "I see 1".
 
 | Option | Columns | |
 |-|-|-|
