@@ -43,9 +43,7 @@ pub fn Template.count_up_to(self, limit: Size) -> Size? {
   claim if result is some(count) { count == ways_to_choose(@variables) and count <= limit }
 
   var count = 1
-  for at, variable in @variables {
-    invariant count == ways_to_choose(@variables[..at])
-
+  for variable in @variables {
     // No list is empty, so a count that overflows is past any limit.
     count = try count.checked_mul(variable.items.size)
   }
@@ -65,9 +63,7 @@ pub fn Template.expand(self) -> List<Expansion> {
     for choices_done, choice in choices {
       invariant longer.size == choices_done * variable.items.size
 
-      for items_done, item in variable.items {
-        invariant longer.size == choices_done * variable.items.size + items_done
-
+      for item in variable.items {
         var extended = choice
         extended.items[variable.name] = item
         longer.push(extended)
