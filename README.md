@@ -60,7 +60,7 @@ It exits with 0 once the reports are saved, with 1 for mistakes in a sheet, whic
 
 It's also proved that each sheet's parser is given all of the file that was read, that a status is only known by its own name, that no two takes have exactly the same file name, and that the plan gives each unused take the right reason.
 
-**The script's size** is proved too: nothing is saved from a script that expands to more than 1,000,000 lines, and a template's fillings are as many as were counted.
+**The script's size** is proved too: the reports are never made from more than 1,000,000 lines, and a template has as many fillings as were counted.
 
 **The folder** is proved to be replaced only if it's missing, or each thing that the disk listed in it was found to be a plain file that's a .DS_Store or has a report's name. A recording list counts only if it was read and no row has a file or a status, or if it had gone by then. One that has rows counts only if a new report has the same name. Nothing else in the program changes a file.
 

@@ -37,7 +37,7 @@ claim before output.save(_, files) {
     and rules.are_kept(rows, cues, takes, voices)
 }
 
-// A script that expands to more than 1,000,000 lines leaves the last reports as they were.
+// The last reports never give way to ones that are made from more than 1,000,000 lines.
 claim before output.save(_, _) {
   last script.read(_, _, _, _) returned cues and cues.size <= 1_000_000
 }
