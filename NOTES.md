@@ -1,7 +1,8 @@
 # Notes
 
 ## Open questions
-- **Should a digit in a mark make the sign next to that mark count?** A sign counts by the digits directly beside it, and a bracket isn't one. So `[6|six]"` fits `[6|six]`, and in English `3.[5|five]` fits `3, [5|five]`. To be safe, put the sign in the mark.
+- **Should `--audio` follow a link to a folder, or out of DIR?** It only follows a link to a file in DIR. A take that's logged through any other link is called missing, and its clip is listed again.
+- **Should a logged `CODE-1.mp3` speak for `CODE-1.wav`?** Only a name that ends in .wav has a code and number. So rejecting a converted copy doesn't reject the .wav, which is still found until it's logged too.
 
 ## Rules that must always hold
 1. A child never hears the wrong clip: a reused take has the line's spoken words, character, language and delivery.
@@ -13,6 +14,10 @@
 7. A run never destroys my other files, and never leaves half of a new plan beside half of an old one. This doesn't cover a file that's put in `--out` during a save.
 8. A run never removes a list that has rows, except to replace it with the same actor's new one.
 9. A script that's too large is refused by its row, and my last reports are left as they were.
+10. A name is never offered for two different clips, in this run or a later one, and never has a code and number that the audio folder or the log already has.
+11. Rules 1 to 3 hold of found takes too, even if the script changes while the studio is recording.
+12. With `--audio`, the map never names a missing or empty file, and no audio file is ever changed.
+13. A run never replaces a new-takes.csv in which a status was changed.
 
 ## Other rules
 - The delivery must match, and a blank one matches only a blank one.
@@ -20,6 +25,7 @@
 - A recast character's old takes are reused until they're marked as rejected.
 - Spacing, a word's opening capital and sentence punctuation don't change the spoken words, so "Well done!" fits "Well done.", "Polish" fits "polish" and "Sí, ¿vienes?" fits "¿Sí, vienes?", unless a mark tells them apart. A question mark counts.
 - The punctuation that's ignored is full stops, commas, exclamation marks, ¿, ellipses, long dashes and double quotes. Any other sign counts, so "c-a-t" isn't "cat". So does a full stop directly before a digit, a comma or a long dash with a digit directly on each side, and anything in a mark.
+- A digit inside a mark doesn't make a sign outside it count. So `[6|six]"` fits `[6|six]`, and in English `3.[5|five]` fits `3, [5|five]`, unless the sign is put in the mark.
 - A full stop after a digit counts too, since the German "3." is "third", except under the codes en, es, fr, it and pt, alone or as in es-MX or es_MX. Under a name such as "English" it counts.
 - `"` or `”` counts directly after a digit, even where it closes a quotation, and those two match each other.
 - Outside a mark, a capital is ignored only if it opens a word and a small letter follows it. So "A" isn't "a", and "US" isn't "us". In a mark, the spelling's case is ignored, but the pronunciation's counts.
@@ -27,14 +33,23 @@
 - Numbers aren't spelled out, so "2" isn't "two".
 - Case is ignored in the names of characters, languages, deliveries, actors, lists and columns, and in statuses. It counts in the ids of lines and items. Names pair I with i in every language, so the Turkish "AYI" isn't "Ayı".
 - A line's id may appear once in each language, and an item once in each list and language. An item's id can't have a semicolon.
-- A file may be logged once, however its case or slashes are written, and with any `..` in its path. The audio files are never opened, so a missing one isn't noticed.
+- A file may be logged once, however its case or slashes are written, and with any `..` in its path. The audio files are never opened, and without `--audio` a missing one isn't noticed.
 - A blank or unknown status, or a blank cell that a slot needs, is a mistake and is never guessed.
 - A row that's refused for the script's size, its id, its cast, a malformed slot or a missing list isn't counted toward the 1,000,000 lines. One whose mistake only shows once it's filled in, such as a bad mark, is counted.
 - Sheets are read in the order cast, lists, script, takes. The first that has mistakes stops the run, and nothing is written. A misplaced quote or a wrong number of cells is reported by its line in the file, and hides the mistakes after it.
 - Cells may be separated by commas, semicolons, tabs or bars. A row with more or fewer cells than its header is a mistake, since a stray comma may have cut its text short. So is one where the cell after the text opens with a space and the text doesn't.
 - The log's `lines` column is optional, is ignored, and needn't be empty.
 - Every actor in the cast gets a list, even an empty one. It's sorted by language, character and delivery, and then follows the script. Two actors whose names would give the same file name are refused.
-- A recording list is for a spreadsheet, so a cell such as "-ing" gets a ' before it, which is dropped again when it's read. An opening ' that a list wouldn't have added is kept, as in "'90s music", and so is any in a file's name or the id of a line or an item. The other two reports are for programs, and their cells are unaltered.
+- A recording list is for a spreadsheet, so a cell such as "-ing" gets a ' before it, which is dropped again when it's read. An opening ' that a list wouldn't have added is kept, as in "'90s music", and so is any in a file's name or the id of a line or an item. new-takes.csv is written like a list, but a path that a spreadsheet or the log would misread, such as -old/a.wav, gets ./ before it. The other reports are for programs, and their cells are unaltered.
 - A list is known as an actor's by its file name alone, so record-ann-old.csv is replaced if an "Ann Old" is in the cast. A row of blank cells counts as a row, and an empty line doesn't. If several files are in the way, a run names the first.
 - The command may not write beside `--out`, so it keeps no copy of the old folder. The save itself does build the new one there, in .partial-tree-of-NAME, which a killed run leaves until the next save.
 - `--out` can't be `.` or a link, or hold an input, and the folder above it has to exist. A .DS_Store in it is dropped.
+
+With `--audio`:
+- The folder is read after the sheets. A logged path is absolute if it opens with either slash, or with a drive as in `C:\`. One that leaves the folder and comes back is a mistake too, even in a rejected row.
+- A take is missing if its path leads to a folder, or has a name that opens with a dot.
+- If several files have one path as the log compares them, such as A.wav and a.wav, the one that's spelled as in the log decides whether the take is missing. Failing that, it's missing if any of them is empty. If they aren't logged, only the first can be found, and the others are unknown.
+- A take's number may be of any length, and 01 is 1. An empty file, a link or a folder uses up the number in its name, and a name that opens with a dot doesn't.
+- A file whose path isn't UTF-8 can't be named in the map, so it's unknown and never found.
+- Paths are sorted by their bytes. new-takes.csv and unknown-files.csv are written even if they have no rows, and a run without `--audio` removes them.
+- A line break in a language's or a character's name is hashed as a capital N, or else two clips could be joined into the same text. A script in which two clips still have the same code is a mistake.
