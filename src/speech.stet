@@ -57,6 +57,17 @@ pub fn Speech.read(written: Str, language: Str) -> Speech {
   Speech { words: words.join(" "), pronunciations }
 }
 
+// The words with each pronunciation back in its mark, as in "this is [a|name]".
+pub fn Speech.with_whole_marks(self) -> Text {
+  var whole = ""
+  for index, piece in @words.split(']').list() {
+    if index > 0 { whole.add("|{@pronunciations[index - 1]}]") }
+    whole.add(piece)
+  }
+
+  whole
+}
+
 // A pronunciation keeps its case, since notations such as X-SAMPA use it to tell sounds apart.
 fn read_mark(mark: Str) -> (Str, Str)? {
   claim if result is some((_, pronunciation)) {

@@ -5,6 +5,9 @@ fn sound_alike(first: Str, second: Str, language: Str = "en") -> Bool {
 expect Speech.read("Is [A|name] for [ a | /æ/ ]pple?", "en")
   == Speech { words: "is [a] for [a]pple ?", pronunciations: ["name", "/æ/"] }
 
+expect Speech.read("Is  [A|name] for [ a | /æ/ ]pple?", "en").with_whole_marks()
+  == "is [a|name] for [a|/æ/]pple ?"
+
 test "an edit that can't be heard keeps the speech" {
   (first, second) = each(
     ("Well done!", "well   done."),

@@ -1,0 +1,43 @@
+// The names that recordings are saved under. A name's code comes from its clip alone, so it says
+// what's in the file however the script has changed since.
+import big { Nat }
+import codec
+import sha256
+import system
+import ./cast
+import ./clips { Clip }
+
+const code_digits = 16
+
+// What a name such as ann-e3b7e73f5933819a-2.wav ends in: which clip it is, and which take of it.
+pub data Tag { code: Text, number: Nat }
+
+// Studios hold files with these codes, so what's hashed must never change.
+pub fn code_of(clip: Clip) -> Text {
+  parts: List<Text> = [
+    on_one_line(clip.role.language),
+    on_one_line(clip.role.character),
+    clip.delivery,
+    clip.speech.with_whole_marks(),
+  ]
+
+  codec.hex(sha256.sha256(parts.join("\n"))[..code_digits / 2])
+}
+
+// A line break in one of these names could pass for the one after it, and give two clips one code.
+// They're in lower case, so none has an N of its own.
+fn on_one_line(name: Str) -> Text { name.replace("\n", "N") }
+
+// Returns none unless the path ends in CODE-N.wav, in any case.
+pub fn Tag.of(path: Str) -> Tag? {
+  lower = path.lower_ascii()
+  (start, digits) = (try lower.strip_suffix(".wav")).cut_last('-')
+  code = start.last_bytes(code_digits)
+  if code.size != code_digits or not code.bytes.all(byte => byte is '0'..='9' | 'a'..='f') {
+    return none
+  }
+
+  Tag { code, number: try Nat.parse_decimal(try digits, system.no_limit) }
+}
+
+pub fn Tag.file_name(self, actor: Str) -> Text { "{cast.slug(actor)}-{@code}-{@number}.wav" }
