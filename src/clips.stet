@@ -22,7 +22,13 @@ pub data Cue {
 
 pub type Status = approved | unreviewed | rejected
 
-pub data Take { file: Text, status: Status, wording: Wording, clip: Clip }
+pub data Take {
+  file: Text,
+  status: Status,
+  wording: Wording,
+  clip: Clip,
+  is_missing: Bool = false,  // Its file was looked for, and is absent or empty.
+}
 
 pub fn Role.new(character: Str, language: Str) -> Role {
   Role { character: unicode.name_key(character), language: unicode.name_key(language) }

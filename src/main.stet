@@ -1,11 +1,14 @@
-// still-to-record --script FILE --takes FILE --cast FILE [--lists FILE] --out DIR
+// still-to-record --script FILE --takes FILE --cast FILE [--lists FILE] [--audio DIR] --out DIR
 import cli
 import error
 import io
 import printf
+import ./audio_folder
 import ./cast { Cast }
+import ./clips { Take }
 import ./matching
 import ./output
+import ./pickup { Pickup }
 import ./reports
 import ./rules
 import ./script
@@ -22,10 +25,11 @@ data Options {
   takes: cli.File,   // CSV of file, status, character, language, delivery, text
   cast: cli.File,    // CSV of character, language, actor
   lists: cli.File?,  // CSV of list, language, item, text, for templates
+  audio: cli.File?,  // the folder that the log's paths start from, to look for the takes in
   out: cli.File,     // the folder for the reports, which replace an earlier run's
 }
 
-Options is cli.Cli { out as "--out DIR" }
+Options is cli.Cli { audio as "--audio DIR", out as "--out DIR" }
 
 // Whatever is saved was rendered from rows that keep the rules, for the sheets that were read.
 claim before output.save(_, files) {
@@ -73,6 +77,11 @@ fn read_sheet<T: Owned>(
   }
 }
 
+fn pick_up(audio: cli.File, log: [Take]) -> Pickup {
+  entries = audio_folder.list(audio.path()) catch e { fail Failure.cant_start("{e.unquoted()}") }
+  Pickup.of(log, entries)
+}
+
 fn save(out: cli.File, files: [reports.Report]) {
   output.save(out.path(), files) catch e {
     fail match e {
@@ -98,7 +107,9 @@ fn run(options: Options) {
   }
 
   cues = read_sheet(options.script, out, text => script.read(text, lists, voices))
-  takes = read_sheet(options.takes, out, text => take_log.read(text))
+  log = read_sheet(options.takes, out, text => take_log.read(text))
+  pickup = if options.audio is some(audio) { some(pick_up(audio, log)) } else { none }
+  takes = if pickup is some(picked) { picked.takes[..] } else { log[..] }
 
   tables = Tables.of(matching.plan(cues, takes), voices.actors())
   proof rules.tables_keep_them(cues, takes, voices)

@@ -1,7 +1,9 @@
 // These tests run the real main on a simulated machine.
 import csv
+import file_details
 import server/scenarios {
-  CommandResult, check_all_or_nothing, check_concurrent, read_file, run_command, write_file,
+  CommandResult, check_all_or_nothing, check_concurrent, main_host, read_file, run_command,
+  write_file,
 }
 import ./model { Model }
 
@@ -376,6 +378,70 @@ test "two runs at once act as if one ran after the other" with scenarios {
   with_tool(() => {
     finish_anns_list()
     check_concurrent(command, other, busy: ["busy"])
+  })
+}
+
+const with_audio = command + " --audio audio"
+
+test "a take whose file is absent or empty gives way to the next best" with scenarios {
+  with_tool(() => {
+    write_file(
+      "script",
+      script_header
+        + "hi,Owl,en,,Hello!\nbye,Owl,en,,Goodbye!\ngo,Owl,en,,Off we go!\nyes,Owl,en,,Yes!",
+    )
+    write_file(
+      "takes",
+      log_header + """
+        1.wav,unreviewed,Owl,en,,Hello!
+        2.wav,approved,Owl,en,,Hello!
+        3.wav,approved,Owl,en,,Goodbye!
+        4.wav,rejected,Owl,en,,Off we go!
+        5.wav,approved,Owl,en,,Good night!
+        Day1\\Yes.mp3,approved,Owl,en,,Yes!
+        """,
+    )
+    deliver(["1.wav", "day1/yes.mp3", "room-tone.wav", "invoice.txt"])
+    write_file("audio/3.wav", "")
+    expect run_command(with_audio) == CommandResult {
+      stdout: "4 clips needed: 2 reused, 2 to record\n  Ann: 2\n4 takes unused\n",
+    }
+
+    expect saved_rows("audio-map.csv").map(row => row[2]) == ["1.wav", `Day1\Yes.mp3`]
+    expect saved_rows("unused-takes.csv").map(row => "{row[0]}: {row[1]}") == [
+      "2.wav: file is missing",
+      "3.wav: file is missing",
+      "4.wav: rejected",
+      "5.wav: no line needs it",
+    ]
+  })
+}
+
+fn deliver(paths: [Str]) {
+  for path in paths { write_file("audio/{path}", "RIFF") }
+}
+
+fn forbid(folder: Path) {
+  main_host().run_function(() => file_details.chmod(folder, 0))
+}
+
+test "an audio folder that can't be read is named, and nothing is written" with scenarios {
+  with_tool(() => {
+    expect run_command(with_audio) == refusal(2, "audio: no such file or folder")
+    expect run_command(command + " --audio cast") == refusal(2, "cast: it isn't a folder")
+
+    deliver(["1.wav", "day 1/late/2.wav"])
+    forbid("audio/day 1/late")
+    expect run_command(with_audio) == refusal(2, "audio/day 1/late: access is denied")
+    expect read_file("plan/audio-map.csv") is none
+  })
+}
+
+test "a folder whose name opens with a dot isn't even read" with scenarios {
+  with_tool(() => {
+    deliver(["1.wav", "day 1/.trash/2.wav"])
+    forbid("audio/day 1/.trash")
+    expect run_command(with_audio).exit_code == 0
   })
 }
 

@@ -13,12 +13,14 @@ pub data Unused { logged: Take, reason: Reason }
 
 pub table Reason | label: Str {
   rejected       | "rejected"
+  missing        | "file is missing"
   spare          | "another take was chosen"
   obsolete       | "no line needs it"
 }
 
 spec fn can_reuse(logged: Take, cue: Cue) -> Bool {
   logged.status is not :rejected
+    and not logged.is_missing
     and logged.clip.speech.words == cue.clip.speech.words
     and logged.clip.speech.pronunciations == cue.clip.speech.pronunciations
     and logged.clip.role.character == cue.clip.role.character
@@ -60,7 +62,7 @@ pub fn plan(cues: [Cue], takes: [Take]) -> Plan {
   }
 
   claim every logged in takes {
-    logged.status is :rejected or not result.to_record.has(logged.clip)
+    logged.status is :rejected or logged.is_missing or not result.to_record.has(logged.clip)
   }
 
   // Deleting the unused files silences no line, and every other file is in use.
@@ -74,6 +76,9 @@ pub fn plan(cues: [Cue], takes: [Take]) -> Plan {
   claim every unused in result.unused {
     takes.has(unused.logged) and match unused.reason {
       :rejected => unused.logged.status is :rejected
+      :missing => unused.logged.status is not :rejected
+        and unused.logged.is_missing
+        and any cue in cues { cue.clip == unused.logged.clip }
       :spare => any cue in cues { can_reuse(unused.logged, cue) }
       :obsolete => unused.logged.status is not :rejected
         and every cue in cues { cue.clip != unused.logged.clip }
@@ -81,7 +86,8 @@ pub fn plan(cues: [Cue], takes: [Take]) -> Plan {
   }
 
   pairings = pair(cues, takes)
-  Plan { to_record: missing_clips(pairings), unused: unused_takes(takes, pairings), pairings }
+  to_record = missing_clips(pairings)
+  Plan { unused: unused_takes(takes, pairings, to_record), to_record, pairings }
 }
 
 fn pair(cues: [Cue], takes: [Take]) -> List<Pairing> {
@@ -122,7 +128,11 @@ spec fn is_heard(clip: Clip, pairings: [Pairing]) -> Bool {
   any pairing in pairings { pairing.reused is some(logged) and logged.clip == clip }
 }
 
-fn unused_takes(takes: [Take], pairings: [Pairing]) -> List<Unused> {
+fn unused_takes(
+  takes: [Take],
+  pairings: [Pairing],
+  to_record: Map<Clip, List<Cue>>,
+) -> List<Unused> {
   claim every unused in result { not is_played(unused.logged.file, pairings) }
   claim every logged in takes {
     is_played(logged.file, pairings) or any unused in result { unused.logged == logged }
@@ -130,7 +140,11 @@ fn unused_takes(takes: [Take], pairings: [Pairing]) -> List<Unused> {
 
   claim every unused in result {
     takes.has(unused.logged)
-      and unused.reason == why_unused(unused.logged.status, is_heard(unused.logged.clip, pairings))
+      and unused.reason == why_unused(
+        unused.logged.status,
+        is_heard(unused.logged.clip, pairings) or to_record.has(unused.logged.clip),
+        unused.logged.is_missing,
+      )
   }
 
   var played_files = Set<Text>(), played_clips = Set<Clip>()
@@ -147,16 +161,18 @@ fn unused_takes(takes: [Take], pairings: [Pairing]) -> List<Unused> {
   var unused = List<Unused>()
   for logged in takes {
     if played_files.has(logged.file) { continue }
-    unused.push(Unused { logged, reason: why_unused(logged.status, played_clips.has(logged.clip)) })
+    is_needed = played_clips.has(logged.clip) or to_record.has(logged.clip)
+    unused.push(Unused { logged, reason: why_unused(logged.status, is_needed, logged.is_missing) })
   }
 
   unused
 }
 
-table why_unused(status: Status, is_clip_played: Bool) -> Reason {
-  :rejected | _     => :rejected
-  _         | true  => :spare
-  _         | false => :obsolete
+table why_unused(status: Status, is_needed: Bool, is_missing: Bool) -> Reason {
+  :rejected | _     | _     => :rejected
+  _         | false | _     => :obsolete
+  _         | true  | true  => :missing
+  _         | true  | false => :spare
 }
 
 // Whether the take at one position in the log is at least as good as the one at another.
@@ -168,11 +184,15 @@ spec fn is_as_good(takes: [Take], at: Int, other: Int) -> Bool {
 // unreviewed.
 fn best_takes(takes: [Take]) -> Map<Clip, Size> {
   claim every clip, at in result {
-    at < takes.size and takes[at].clip == clip and takes[at].status is not :rejected
+    at < takes.size
+      and takes[at].clip == clip
+      and takes[at].status is not :rejected
+      and not takes[at].is_missing
   }
 
   claim every other in 0..takes.size {
     takes[other].status is :rejected
+      or takes[other].is_missing
       or (result.get(takes[other].clip) is some(at) and is_as_good(takes, at, other))
   }
 
@@ -184,7 +204,7 @@ fn best_takes(takes: [Take]) -> Map<Clip, Size> {
       :rejected => false
     }
 
-    if is_best { best[logged.clip] = at }
+    if is_best and not logged.is_missing { best[logged.clip] = at }
   }
 
   best

@@ -45,7 +45,8 @@ pub spec fn are_kept(tables: Tables, cues: [Cue], takes: [Take], voices: Cast) -
 }
 
 // Rules 1 to 3. In each row of the map, the take's text and the line's read as the same clip, and
-// so mark the same pronunciations. The take isn't rejected, and none that fits is better.
+// so mark the same pronunciations. The take isn't rejected or missing, and none that fits is
+// better.
 spec fn plays_only_the_right_take(tables: Tables, cues: [Cue], takes: [Take]) -> Bool {
   every row in tables.audio_map {
     any cue in cues {
@@ -54,6 +55,7 @@ spec fn plays_only_the_right_take(tables: Tables, cues: [Cue], takes: [Take]) ->
           and cue.wording.reads_as(cue.clip)
           and logged.wording.reads_as(cue.clip)
           and logged.status is not :rejected
+          and not logged.is_missing
           and matching.is_best_take(logged, cue, takes)
       }
     }
@@ -123,7 +125,9 @@ spec fn tells_unused_from_played(tables: Tables, takes: [Take]) -> Bool {
 }
 
 spec fn is_recorded(clip: Clip, takes: [Take]) -> Bool {
-  any logged in takes { logged.status is not :rejected and logged.clip == clip }
+  any logged in takes {
+    logged.status is not :rejected and not logged.is_missing and logged.clip == clip
+  }
 }
 
 // Whether the cells in a row of a recording list read as this clip.

@@ -42,7 +42,7 @@ fn read_status(word: Str) -> Status {
 }
 
 // Gives one key to the spellings of a path that a Mac or Windows takes for the same file.
-fn file_key(file: Str) -> Text {
+pub fn file_key(file: Str) -> Text {
   path = unicode.name_key(file).replace("\\", "/")
   var names = List<Str>()
   for name in path.split('/') {
