@@ -35,7 +35,7 @@ Options is cli.Cli { audio as "--audio DIR", out as "--out DIR" }
 claim before output.save(_, files) {
   last Cast.read(_) returned voices
     and last script.read(_, _, _, _) returned cues
-    and last take_log.read(_) returned takes
+    and last take_log.read(_, _) returned takes
     and last reports.render(rows) returned rendered
     and rendered == files
     and rules.are_kept(rows, cues, takes, voices)
@@ -50,7 +50,7 @@ claim before output.save(_, _) {
 claim before Cast.read(text) { last io.read_text returned whole and whole == text }
 claim before WordLists.read(text) { last io.read_text returned whole and whole == text }
 claim before script.read(text, _, _, _) { last io.read_text returned whole and whole == text }
-claim before take_log.read(text) { last io.read_text returned whole and whole == text }
+claim before take_log.read(text, _) { last io.read_text returned whole and whole == text }
 
 claim never uses files except [files.read, output.save]
 
@@ -107,7 +107,7 @@ fn run(options: Options) {
   }
 
   cues = read_sheet(options.script, out, text => script.read(text, lists, voices))
-  log = read_sheet(options.takes, out, text => take_log.read(text))
+  log = read_sheet(options.takes, out, text => take_log.read(text, options.audio is not none))
   pickup = if options.audio is some(audio) { some(pick_up(audio, log)) } else { none }
   takes = if pickup is some(picked) { picked.takes[..] } else { log[..] }
 

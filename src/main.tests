@@ -421,6 +421,22 @@ fn deliver(paths: [Str]) {
   for path in paths { write_file("audio/{path}", "RIFF") }
 }
 
+test "a logged path that leads out of the audio folder is refused by its row" with scenarios {
+  with_tool(() => {
+    write_file(
+      "takes",
+      log_header + "1.wav,approved,Owl,en,,Hello!\nday1/../../2.wav,approved,Owl,en,,Hello!",
+    )
+    deliver(["1.wav"])
+    write_file("2.wav", "RIFF")
+    expect run_command(with_audio) == refusal(
+      1,
+      `takes: row 3: the path "day1/../../2.wav" has to start from --audio and stay inside it`,
+    )
+    expect read_file("plan/audio-map.csv") is none
+  })
+}
+
 fn forbid(folder: Path) {
   main_host().run_function(() => file_details.chmod(folder, 0))
 }

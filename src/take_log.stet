@@ -5,7 +5,7 @@ import ./sheets { Mistake }
 
 // Returns the takes in the order they were logged. A file may be logged only once, or else one row
 // could approve the audio that another rejects.
-pub fn read(text: Str) -> List<Take> {
+pub fn read(text: Str, has_audio_folder: Bool = false) -> List<Take> {
   // Each take has the clip that its wording reads as.
   claim if succeeds {
     every logged in result { logged.wording.reads_as(logged.clip) }
@@ -20,6 +20,10 @@ pub fn read(text: Str) -> List<Take> {
 
     file = row.required("file")
     key = file_key(file)
+    if has_audio_folder and (is_absolute(file) or key.cut('/').0 == "..") {
+      fail Mistake { message: "the path \"{file}\" has to start from --audio and stay inside it" }
+    }
+
     if row_of_file.get(key) is some(first_row) {
       fail Mistake { message: "the file \"{file}\" is already logged in row {first_row}" }
     }
@@ -39,6 +43,10 @@ fn read_status(word: Str) -> Status {
 
   Status.from_name(word.lower_ascii())
     else fail Mistake { message: "the status \"{word}\" isn't approved, unreviewed or rejected" }
+}
+
+pub fn is_absolute(file: Str) -> Bool {
+  file.replace("\\", "/").bytes is ['/', ..] | ['a'..='z' | 'A'..='Z', ':', '/', ..]
 }
 
 // Gives one key to the spellings of a path that a Mac or Windows takes for the same file.

@@ -1,7 +1,7 @@
 import ./sheets { Invalid }
 
-fn read_rows(rows: Str) -> List<Take> {
-  read("file,status,character,language,delivery,text\n{rows}")
+fn read_rows(rows: Str, has_audio_folder: Bool = false) -> List<Take> {
+  read("file,status,character,language,delivery,text\n{rows}", has_audio_folder)
 }
 
 test "takes are read in order" {
@@ -41,6 +41,19 @@ test "a file is the same whichever way leads to it" (first: List<Detour>, second
   after = second.map(detour => detour.path).join("")
   expect file_key("{start}{before}owl/{after}a.wav") == file_key("{start}owl/a.wav")
   expect file_key("{before}{each("../", "../../", "owl/")}{after}a.wav") != file_key("a.wav")
+}
+
+test "a path that's absolute or leads out is a mistake only if there's an audio folder" {
+  file =
+    each("/a.wav", `\\nas\a.wav`, `C:\a.wav`, "d:/a.wav", "..", "../audio/a.wav", `x\..\..\a.wav`)
+  row = "{file},{each("approved", "rejected")},Owl,en,,Hi"
+  expect read_rows(row).size == 1
+  expect read_rows(row, has_audio_folder: true) fails Invalid { .. }
+}
+
+test "a path may take a detour inside the audio folder" {
+  file = each("x/../a.wav", "./a.wav", "..a.wav", "..x/a.wav", "a:b.wav")
+  expect read_rows("{file},approved,Owl,en,,Hi", has_audio_folder: true).size == 1
 }
 
 test "a file is the same however its accents are written" {
