@@ -5,7 +5,7 @@ import io
 import printf
 import ./audio_folder
 import ./cast { Cast }
-import ./clips { Take }
+import ./clips { Cue, Take }
 import ./matching
 import ./output
 import ./pickup { Pickup }
@@ -77,9 +77,13 @@ fn read_sheet<T: Owned>(
   }
 }
 
-fn pick_up(audio: cli.File, log: [Take]) -> Pickup {
+fn pick_up(audio: cli.File, script_file: cli.File, cues: [Cue], log: [Take]) -> Pickup {
   entries = audio_folder.list(audio.path()) catch e { fail Failure.cant_start("{e.unquoted()}") }
-  Pickup.of(log, entries)
+  Pickup.of(cues, log, entries) catch e {
+    fail Failure.bad_sheet([
+      "{script_file.text()}: \"{e.first_text}\" and \"{e.second_text}\" have the same code, so reword one",
+    ])
+  }
 }
 
 fn save(out: cli.File, files: [reports.Report]) {
@@ -108,7 +112,12 @@ fn run(options: Options) {
 
   cues = read_sheet(options.script, out, text => script.read(text, lists, voices))
   log = read_sheet(options.takes, out, text => take_log.read(text, options.audio is not none))
-  pickup = if options.audio is some(audio) { some(pick_up(audio, log)) } else { none }
+  pickup = if options.audio is some(audio) {
+    some(pick_up(audio, options.script, cues, log))
+  } else {
+    none
+  }
+
   takes = if pickup is some(picked) { picked.takes[..] } else { log[..] }
 
   tables = Tables.of(matching.plan(cues, takes), voices.actors())

@@ -437,6 +437,39 @@ test "a logged path that leads out of the audio folder is refused by its row" wi
   })
 }
 
+test "a found take follows the usual rules, and never overrules the log" with scenarios {
+  with_tool(() => {
+    write_file("script", script_header + "hi,Owl,en,,Hello!\nbye,Owl,en,,Goodbye!")
+    write_file(
+      "takes",
+      log_header
+        + "old.wav,approved,Owl,en,,Hello!\nann-a323e483f61b1691-1.wav,approved,Owl,en,,Bye now!",
+    )
+    deliver(["old.wav", "ann-d42bac21880122d4-1.wav", "ann-a323e483f61b1691-1.wav"])
+    expect run_command(with_audio) == CommandResult {
+      stdout: "2 clips needed: 1 reused, 1 to record\n  Ann: 1\n2 takes unused\n",
+    }
+
+    expect saved_rows("audio-map.csv").map(row => row[2]) == ["old.wav"]
+    expect saved_rows("unused-takes.csv").map(row => "{row[0]}: {row[1]}") == [
+      "ann-a323e483f61b1691-1.wav: no line needs it",
+      "ann-d42bac21880122d4-1.wav: another take was chosen",
+    ]
+  })
+}
+
+test "two clips that have the same code are never given one file" with scenarios {
+  // It takes some billions of tries to find such a pair.
+  (first, second) = ("Say 7fc71a710009245f", "Say 79949893d927949c")
+  with_tool(() => {
+    write_file("script", script_header + "a,Owl,en,,{first}\nb,Owl,en,,{second}")
+    deliver(["ann-adaba3a23ada270b-1.wav"])
+    expect run_command(with_audio)
+      == refusal(1, "script: \"{first}\" and \"{second}\" have the same code, so reword one")
+    expect run_command(command).exit_code == 0
+  })
+}
+
 fn forbid(folder: Path) {
   main_host().run_function(() => file_details.chmod(folder, 0))
 }

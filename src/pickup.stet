@@ -1,14 +1,64 @@
 // Compares the log with what's in the audio folder.
+import big { Nat }
 import ./audio_folder { Entry }
-import ./clips { Take }
+import ./clips { Cue, Take }
 import ./take_log { file_key }
+import ./take_names { Tag, code_of }
 
 pub type Pickup {
-  pub readonly takes: List<Take>,  // The log's, with the missing ones marked.
+  pub readonly takes: List<Take>,    // The log's, with the missing ones marked, and then the found.
+  pub readonly found: List<Take>,    // These are by number, and then by path.
+  pub readonly unknown: List<Text>,  // The other .wav files that aren't logged.
 }
 
-pub fn Pickup.of(log: [Take], entries: [Entry]) -> Pickup {
-  Pickup { takes: mark_missing(log, entries) }
+// Two different clips have the same code, so a file's name couldn't say which of them it holds.
+pub data SharedCode { first_text: Text, second_text: Text }
+
+// The entries are in the order of their paths.
+pub fn Pickup.of(cues: [Cue], log: [Take], entries: [Entry]) -> Pickup {
+  first_cues = first_cue_by_code(cues)
+  logged_keys = Set.of(log.map(logged => file_key(logged.file)))
+  logged_tags = Set.of(log.filter_map(logged => Tag.of(file_key(logged.file))))
+
+  var numbered = List<(Nat, Take)>(), found_keys = Set<Text>(), unknown = List<Text>()
+  for entry in entries {
+    key = key_of(entry)
+    if entry.kind is :folder or logged_keys.has(key) { continue }
+
+    // Only one of A.wav and a.wav is found, since the log couldn't hold both.
+    if entry.kind is :playable
+        and Tag.of(entry.path) is some(tag)
+        and not logged_tags.has(tag)
+        and first_cues.get(tag.code) is some(at)
+        and found_keys.add(key) {
+      cue = cues[at]
+      numbered.push(
+        (
+          tag.number,
+          Take { file: entry.path, status: :unreviewed, wording: cue.wording, clip: cue.clip },
+        )
+      )
+    } else if entry.path.lower_ascii().ends_with(".wav") {
+      unknown.push(entry.path)
+    }
+  }
+
+  numbered.sort_with((a, b) => a.0.compare(b.0) < 0)
+  found = numbered.map(pair => pair.1)
+  Pickup { takes: mark_missing(log, entries) + found, found, unknown }
+}
+
+// Returns the position of the first cue that needs each code's clip.
+fn first_cue_by_code(cues: [Cue]) -> Map<Text, Size> {
+  var first_cues = Map<Text, Size>()
+  for at, cue in cues {
+    first = cues[first_cues.get_or_insert(code_of(cue.clip), at)]
+    if first.clip != cue.clip {
+      fail SharedCode { first_text: first.wording.text, second_text: cue.wording.text }
+    }
+  }
+
+  first_cues
 }
 
 fn mark_missing(log: [Take], entries: [Entry]) -> List<Take> {

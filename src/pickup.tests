@@ -1,4 +1,5 @@
 import ./audio_folder { Kind }
+import ./clips { Wording }
 
 fn log_of(rows: Str) -> List<Take> {
   take_log.read("file,status,character,language,delivery,text\n{rows}")
@@ -6,7 +7,7 @@ fn log_of(rows: Str) -> List<Take> {
 
 fn is_missing(file: Str, entries: [(Str, Kind)]) -> Bool {
   log = log_of("{file},approved,Owl,en,,Hello")
-  Pickup.of(log, entries.map(((path, kind)) => Entry { path, kind })).takes[0].is_missing
+  Pickup.of([], log, entries.map(((path, kind)) => Entry { path, kind })).takes[0].is_missing
 }
 
 test "a logged file is there under any spelling of its path" {
@@ -21,4 +22,49 @@ test "an empty file isn't played for its twin in another case" {
   entries = each(twins, twins.reversed())
   expect not is_missing("A.wav", entries)
   expect is_missing(each("a.wav", "./a.wav", "A.WAV"), entries)
+}
+
+const hello = "d42bac21880122d4"
+
+fn cue_for(text: Str) -> Cue {
+  wording = Wording { character: "Owl", language: "en", delivery: "", text }
+  Cue { line: "a", items: "", actor: "Ann", wording, clip: wording.clip() }
+}
+
+fn pick_up(log_rows: Str, paths: [Text]) -> Pickup {
+  entries = paths.sorted().map(path => Entry { path, kind: :playable })
+  Pickup.of([cue_for("Hello!"), cue_for("hello")], log_of(log_rows), entries)
+}
+
+test "found takes follow the log, by number and then by path" {
+  paths: List<Text> = [
+    "b/{hello}-2.wav",
+    "c/{hello}-02.wav",
+    "a/{hello}-10.wav",
+    "{hello}-100000000000000000000.wav",
+  ]
+  picked = pick_up("old.wav,approved,Owl,en,,Hello", paths)
+  expect picked.found.map(found => found.file) == paths
+  expect picked.found.all(found => found.status is :unreviewed and found.wording.text == "Hello!")
+  expect picked.takes[1..] == picked.found
+}
+
+test "the log alone speaks for a code and number that it has" {
+  file = each("bo-{hello}-1.wav", "old\\{hello.upper_ascii()}-001.WAV", "{hello}-1.wav/.")
+  row = "{file},{each("rejected", "approved")},Owl,en,,{each("Hello", "Bye")}"
+  picked = pick_up(row, ["new/ann-{hello}-1.wav", "new/ann-{hello}-2.wav"])
+  expect picked.found.map(found => found.file) == ["new/ann-{hello}-2.wav"]
+  expect picked.unknown == ["new/ann-{hello}-1.wav"]
+}
+
+test "of two files that the log couldn't tell apart, one is found" {
+  picked = pick_up("", ["ANN-{hello}-1.wav", "ann-{hello}-1.wav"])
+  expect picked.found.map(found => found.file) == ["ANN-{hello}-1.wav"]
+  expect picked.unknown == ["ann-{hello}-1.wav"]
+}
+
+test "only a .wav file that isn't logged is unknown" {
+  picked = pick_up("A.wav,rejected,Owl,en,,Hi", ["a.wav", "b.WAV", "c.txt", "{hello}-1.mp3"])
+  expect picked.unknown == ["b.WAV"]
+  expect Pickup.of([], [], [Entry { path: "a.wav", kind: :folder }]).unknown.is_empty()
 }
