@@ -120,7 +120,7 @@ fn run(options: Options) {
 
   takes = if pickup is some(picked) { picked.takes[..] } else { log[..] }
 
-  tables = Tables.of(matching.plan(cues, takes), voices.actors())
+  tables = Tables.of(matching.plan(cues, takes), voices.actors(), pickup)
   proof rules.tables_keep_them(cues, takes, voices)
   save(out, reports.render(tables))
   for line in reports.summary(tables).lines() { Console.print(printf.replace_control_chars(line)) }

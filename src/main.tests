@@ -209,6 +209,8 @@ test "a folder with other files in it isn't replaced" with scenarios {
     "1.wav",
     "audio-map.csv",
     "unused-takes.csv",
+    "new-takes.csv",
+    "unknown-files.csv",
     "record-deals.csv",
     "audio/1.wav",
     ".git/config",
@@ -404,7 +406,7 @@ test "a take whose file is absent or empty gives way to the next best" with scen
     deliver(["1.wav", "day1/yes.mp3", "room-tone.wav", "invoice.txt"])
     write_file("audio/3.wav", "")
     expect run_command(with_audio) == CommandResult {
-      stdout: "4 clips needed: 2 reused, 2 to record\n  Ann: 2\n4 takes unused\n",
+      stdout: "4 clips needed: 2 reused, 2 to record\n  Ann: 2\n4 takes unused\nAudio: 0 found, 2 missing, 1 unknown\n",
     }
 
     expect saved_rows("audio-map.csv").map(row => row[2]) == ["1.wav", `Day1\Yes.mp3`]
@@ -414,6 +416,7 @@ test "a take whose file is absent or empty gives way to the next best" with scen
       "4.wav: rejected",
       "5.wav: no line needs it",
     ]
+    expect read_file("plan/unknown-files.csv") == "file\nroom-tone.wav\n"
   })
 }
 
@@ -447,7 +450,7 @@ test "a found take follows the usual rules, and never overrules the log" with sc
     )
     deliver(["old.wav", "ann-d42bac21880122d4-1.wav", "ann-a323e483f61b1691-1.wav"])
     expect run_command(with_audio) == CommandResult {
-      stdout: "2 clips needed: 1 reused, 1 to record\n  Ann: 1\n2 takes unused\n",
+      stdout: "2 clips needed: 1 reused, 1 to record\n  Ann: 1\n2 takes unused\nAudio: 1 found, 0 missing, 0 unknown\n",
     }
 
     expect saved_rows("audio-map.csv").map(row => row[2]) == ["old.wav"]
@@ -467,6 +470,93 @@ test "two clips that have the same code are never given one file" with scenarios
     expect run_command(with_audio)
       == refusal(1, "script: \"{first}\" and \"{second}\" have the same code, so reword one")
     expect run_command(command).exit_code == 0
+  })
+}
+
+test "delivered takes keep their words when the script changes" with scenarios {
+  with_tool(() => {
+    write_file("cast", "character,language,actor\nOwl,en,Ann\nFox,en,Bo")
+    write_file("lists", "list,language,item,text\nn,en,1,1\nn,en,2,2")
+    write_file("takes", log_header)
+    write_file(
+      "script",
+      script_header + """
+        done,Owl,en,warm,Well done!
+        again,Owl,en,warm,Well done.
+        count,Owl,en,,Count to \{n}.
+        name,Fox,en,slow,Is it [A|name]?
+        sound,Fox,en,slow,Is it [a|sound]?
+        """,
+    )
+    write_file(
+      "later",
+      script_header + """
+        praise,OWL,en,Warm,"Well, done"
+        count,Owl,en,,Count up to \{n}.
+        sound,Fox,en,slow,Is it [a|sound]?
+        """,
+    )
+    deliver([
+      "ann-879146657a4d9e06-1.wav",
+      "day 2/ann-879146657a4d9e06-2.wav",
+      "day 2/mastered/ANN-C32894DA253A6B05-1.WAV",
+      "bo-e3b7e73f5933819a-1.wav",
+    ])
+    expect run_command(with_audio + " --lists lists") == CommandResult {
+      stdout: "5 clips needed: 3 reused, 2 to record\n  Ann: 1\n  Bo: 1\n1 take unused\n"
+        + "Audio: 4 found, 0 missing, 0 unknown\n",
+    }
+
+    expect saved_rows("new-takes.csv").map(row => row.join(",")) == [
+      "ann-879146657a4d9e06-1.wav,unreviewed,Owl,en,warm,Well done!,done / again",
+      "bo-e3b7e73f5933819a-1.wav,unreviewed,Fox,en,slow,Is it [A|name]?,name",
+      "day 2/mastered/ANN-C32894DA253A6B05-1.WAV,unreviewed,Owl,en,,Count to 2.,count",
+      "day 2/ann-879146657a4d9e06-2.wav,unreviewed,Owl,en,warm,Well done!,done / again",
+    ]
+
+    expect run_command(with_audio.replace("script script", "script later") + " --lists lists")
+      == CommandResult {
+        stdout: "4 clips needed: 1 reused, 3 to record\n  Ann: 2\n  Bo: 1\n1 take unused\n"
+          + "Audio: 2 found, 0 missing, 2 unknown\n",
+      }
+
+    expect saved_rows("audio-map.csv").map(row => row[2]) == ["day 2/ann-879146657a4d9e06-2.wav"]
+    expect run_command(command + " --lists lists") == CommandResult {
+      stdout: "5 clips needed: 0 reused, 5 to record\n  Ann: 3\n  Bo: 2\n0 takes unused\n",
+    }
+
+    expect read_file("plan/new-takes.csv") is none and read_file("plan/unknown-files.csv") is none
+  })
+}
+
+test "new takes in which a status was changed aren't replaced" with scenarios {
+  status = each("approved", "rejected", "")
+  row = each(2, 3)
+  with_tool(() => {
+    deliver(["ann-d42bac21880122d4-1.wav", "ann-d42bac21880122d4-2.wav"])
+    expect run_command(with_audio).exit_code == 0
+    found = read_file("plan/new-takes.csv") else panic("every report is written")
+    reviewed = csv.with_changes(found, csv.Writer.for_programs(','), [:set(row, 1, status)])
+    write_file("plan/new-takes.csv", reviewed)
+    expect run_command(with_audio) == in_the_way("new-takes.csv")
+    expect run_command(command) == in_the_way("new-takes.csv")
+    expect read_file("plan/new-takes.csv") == reviewed
+  })
+}
+
+test "new takes can be pasted into the log, whatever their folder is called" with scenarios {
+  folder = each("=1+1", "-old", "+", "@", "'90s", " a", "\u{a0}a", "a,-b", "a\"\nb", "C:", `\a`)
+  with_tool(() => {
+    write_file("takes", log_header)
+    deliver(["{folder}/ann-d42bac21880122d4-1.wav"])
+    expect run_command(with_audio).stdout.ends_with("Audio: 1 found, 0 missing, 0 unknown\n")
+    expect saved_rows("new-takes.csv")[0][0].bytes is not ['=' | '+' | '-' | '@', ..]
+
+    write_file("takes", read_file("plan/new-takes.csv") else panic("every report is written"))
+    expect run_command(with_audio) == CommandResult {
+      stdout: "2 clips needed: 1 reused, 1 to record\n  Ann: 1\n0 takes unused\n"
+        + "Audio: 0 found, 0 missing, 0 unknown\n",
+    }
   })
 }
 

@@ -1,7 +1,9 @@
 // Turns a plan's tables into the files that a run writes, and its summary.
 import csv
+import unicode
 import ./cast
-import ./tables { Rows, Tables }
+import ./tables { AudioTables, Rows, Tables }
+import ./take_log
 
 pub data Report { name: Text, contents: Text }
 
@@ -16,6 +18,11 @@ const unused_header = "file,reason,character,language,delivery,text\n"
 const list_prefix = "record-"
 const list_header = "\u{feff}file,status,character,language,delivery,text,lines\n"
 
+const new_name = "new-takes.csv"  // It has a recording list's columns.
+
+const unknown_name = "unknown-files.csv"
+const unknown_header = "file\n"
+
 pub fn render(tables: Tables) -> List<Report> {
   var reports: List<Report> = [
     Report { name: map_name, contents: map_header + for_programs(tables.audio_map) },
@@ -24,6 +31,14 @@ pub fn render(tables: Tables) -> List<Report> {
 
   for actor, rows in tables.recording_lists {
     reports.push(Report { name: list_name(actor), contents: list_header + for_people(rows) })
+  }
+
+  if tables.audio is some(audio) {
+    reports.push(Report { name: new_name, contents: list_header + for_the_log(audio.new_takes) })
+    reports.push(Report {
+      name: unknown_name,
+      contents: unknown_header + for_programs(audio.unknown_files),
+    })
   }
 
   reports
@@ -37,6 +52,25 @@ fn for_people(rows: Rows) -> Text {
   encode(csv.Writer.for_people(',', List.filled(7, csv.ColumnFormat.words), line_ending: :lf), rows)
 }
 
+// The log reads a file's name just as it's written, so that cell can't have a spreadsheet's guard.
+fn for_the_log(rows: Rows) -> Text {
+  var text = ""
+  for row in rows {
+    text.add(for_programs([[safe_to_paste(row[0])]]).trim_suffix("\n"))
+    text.add(",{for_people([row[1..]])}")
+  }
+
+  text
+}
+
+// Puts ./ before a path that a spreadsheet would run as a formula, or that the log would misread.
+fn safe_to_paste(file: Str) -> Text {
+  is_at_risk = file.bytes is ['=' | '+' | '-' | '@', ..]
+    or unicode.trim(file) != file
+    or take_log.is_absolute(file)
+  if is_at_risk { "./{file}" } else { file }
+}
+
 fn encode(take writer: csv.Writer, rows: Rows) -> Text {
   for row in rows { writer.write_row(row) }
   writer.take_text()
@@ -46,12 +80,15 @@ fn encode(take writer: csv.Writer, rows: Rows) -> Text {
 pub fn header_for(name: Str) -> Text? {
   if name == map_name { return map_header }
   if name == unused_name { return unused_header }
+  if name == new_name { return list_header }
+  if name == unknown_name { return unknown_header }
 
   actor = try (try name.strip_prefix(list_prefix)).strip_suffix(".csv")
   if actor == cast.slug(actor) { list_header } else { none }
 }
 
-// Whether a file is a report that still has its columns, and in which nobody has logged a take.
+// Whether a file is a report that still has its columns, and in which nobody has logged a take or
+// changed a status.
 pub fn is_untouched(name: Str, contents: [u8]) -> Bool {
   claim if result and name.starts_with(list_prefix) {
     contents.utf8() is some(text)
@@ -60,12 +97,20 @@ pub fn is_untouched(name: Str, contents: [u8]) -> Bool {
       and every row in rows { row.size >= 2 and row[0] == "" and row[1] == "" }
   }
 
+  claim if result and name == "new-takes.csv" {
+    contents.utf8() is some(text)
+      and text.strip_prefix(list_header) is some(body)
+      and csv.rows(body, ',') returns rows
+      and every row in rows { row.size >= 2 and row[1] == "unreviewed" }
+  }
+
   header = header_for(name) else return false
   text = contents.utf8() else return false
   body = text.strip_prefix(header) else return false
   if header != list_header { return true }
 
   rows = csv.rows(body, ',') catch _ { return false }
+  if name == new_name { return rows.all(row => row is [_, "unreviewed", ..]) }
   rows.all(row => row is ["", "", ..])
 }
 
@@ -88,5 +133,12 @@ pub fn summary(tables: Tables) -> Text {
 
   for actor, rows in tables.recording_lists { lines.push("  {actor}: {rows.size.with_commas()}") }
   lines.push("{tables.unused_takes.size.with_noun("take", "takes")} unused")
+  if tables.audio is some(audio) { lines.push(audio_summary(audio)) }
   lines.join("\n")
+}
+
+fn audio_summary(audio: AudioTables) -> Text {
+  found = audio.new_takes.size.with_commas()
+  missing = audio.missing_takes.with_commas()
+  "Audio: {found} found, {missing} missing, {audio.unknown_files.size.with_commas()} unknown"
 }

@@ -1,6 +1,7 @@
 // Lays a plan out as the rows of the reports, before they're written as CSV.
 import ./clips { Clip, Cue, Take, Wording }
 import ./matching { Plan, Unused }
+import ./pickup { Pickup }
 
 pub type Rows = List<List<Text>>
 
@@ -8,10 +9,17 @@ pub data Tables {
   audio_map: Rows,                   // line, items, file, status, and the line's wording
   unused_takes: Rows,                // file, reason, and the take's wording
   recording_lists: Map<Text, Rows>,  // by actor: two blanks, the wording, and the lines
+  audio: AudioTables?,               // only with --audio
+}
+
+pub data AudioTables {
+  new_takes: Rows,      // file, status, the wording, and the lines
+  unknown_files: Rows,  // file
+  missing_takes: Size,
 }
 
 // An actor with nothing to record gets an empty list.
-pub fn Tables.of(plan: Plan, actors: [Text]) -> Tables {
+pub fn Tables.of(plan: Plan, actors: [Text], pickup: Pickup? = none) -> Tables {
   claim is_map_of(result.audio_map, plan)
   claim are_unused_in(result.unused_takes, plan)
   claim every actor in actors { result.recording_lists.has(actor) }
@@ -19,7 +27,34 @@ pub fn Tables.of(plan: Plan, actors: [Text]) -> Tables {
 
   var recording_lists = Map<Text, Rows>()
   for actor in actors { recording_lists[actor] = recording_list(plan, actor) }
-  Tables { audio_map: audio_map(plan), unused_takes: unused_takes(plan), recording_lists }
+  Tables {
+    audio_map: audio_map(plan),
+    unused_takes: unused_takes(plan),
+    recording_lists,
+    audio: pickup.map(picked => audio_tables(plan, picked)),
+  }
+}
+
+fn audio_tables(plan: Plan, pickup: Pickup) -> AudioTables {
+  AudioTables {
+    new_takes: new_takes(plan, pickup.found),
+    unknown_files: pickup.unknown.map(file => [file]),
+    missing_takes: plan.unused.count(unused => unused.reason is :missing),
+  }
+}
+
+fn new_takes(plan: Plan, found: [Take]) -> Rows {
+  var cues_by_clip = Map.of(found, new => (new.clip, List<Cue>()))
+  for pairing in plan.pairings {
+    if edit cues_by_clip.get(pairing.cue.clip) is some(cues) { cues.push(pairing.cue) }
+  }
+
+  found.map(new => {
+    var row = list_row(cues_by_clip.get(new.clip) else panic("each found clip was added"))
+    row[0] = new.file
+    row[1] = new.status.name
+    row
+  })
 }
 
 pub fn Tables.files_played(self) -> Size { Set.of(@audio_map.map(row => row[2][..])).size }
