@@ -10,6 +10,7 @@ import ./model { Model }
 const script_header = "line,character,language,delivery,text\n"
 const log_header = "file,status,character,language,delivery,text\n"
 const list_header = "\u{feff}file,status,character,language,delivery,text,lines\n"
+const named_list_header = "\u{feff}file,status,character,language,delivery,text,lines,save as,why\n"
 const command = "--script script --takes takes --cast cast --out plan"
 const after_recasting = "--script rewrite --takes takes --cast recast --out plan"
 
@@ -557,6 +558,78 @@ test "new takes can be pasted into the log, whatever their folder is called" wit
       stdout: "2 clips needed: 1 reused, 1 to record\n  Ann: 1\n0 takes unused\n"
         + "Audio: 0 found, 0 missing, 0 unknown\n",
     }
+  })
+}
+
+test "a retake is named after every number that the folder has, even an empty file's"
+    with scenarios {
+  with_tool(() => {
+    write_file("script", script_header + "hi,Owl,en,,Hello!")
+    write_file("takes", log_header + "ann-d42bac21880122d4-1.wav,rejected,Owl,en,,Hello!")
+    deliver([
+      "ann-d42bac21880122d4-1.wav",
+      "resent/ann-d42bac21880122d4-1.wav",
+      "._ann-d42bac21880122d4-3.wav",
+      ".trash/ann-d42bac21880122d4-4.wav",
+    ])
+    write_file("audio/ann-d42bac21880122d4-2.wav", "")
+    expect run_command(with_audio) == CommandResult {
+      stdout: "1 clip needed: 0 reused, 1 to record\n  Ann: 1\n1 take unused\n"
+        + "Audio: 0 found, 0 missing, 2 unknown\n",
+    }
+
+    expect read_file("plan/record-ann.csv")
+      == named_list_header + ",,Owl,en,,Hello!,hi,ann-d42bac21880122d4-3.wav,rejected\n"
+    expect saved_rows("unknown-files.csv").map(row => row[0])
+      == ["ann-d42bac21880122d4-2.wav", "resent/ann-d42bac21880122d4-1.wav"]
+  })
+}
+
+test "a list says why each clip is on it, and a missing file outranks a rejection" with scenarios {
+  (first, second) = each(("approved", "rejected"), ("rejected", "unreviewed"))
+  with_tool(() => {
+    write_file("script", script_header + "hi,Owl,en,,Hello!\nbye,Owl,en,,Goodbye!")
+    write_file(
+      "takes",
+      log_header + "bo-d42bac21880122d4-9.wav,{first},Owl,en,,Hello\n1.wav,{second},Owl,en,,Hello",
+    )
+    deliver(["invoice.txt"])
+    expect run_command(with_audio).exit_code == 0
+    expect saved_rows("record-ann.csv").map(row => row[7..].join(","))
+      == ["ann-d42bac21880122d4-10.wav,file is missing", "ann-a323e483f61b1691-1.wav,new"]
+  })
+}
+
+test "lists with and without names are protected by the same rules" with scenarios {
+  (first, second) = (each(command, with_audio), each(command, with_audio))
+  with_tool(() => {
+    deliver(["1.wav"])
+    write_file("plan/record-cy.csv", each(list_header, named_list_header))
+    expect run_command(first).exit_code == 0
+    expect read_file("plan/record-cy.csv") is none
+    expect run_command(second.replace("cast cast", "cast recast")) == nobodys_list("record-ann.csv")
+
+    list = read_file("plan/record-ann.csv") else panic("Ann is in the cast")
+    write_file("plan/record-ann.csv", list.replace("\n,,", "\n2.wav,,"))
+    expect run_command(second) == in_the_way("record-ann.csv")
+
+    write_file("plan/record-ann.csv", list)
+    expect run_command(second).exit_code == 0
+  })
+}
+
+test "whatever fails with --audio, the plan is the old one or the new one" with scenarios {
+  with_tool(() => {
+    deliver(["1.wav", "day 2/ann-d42bac21880122d4-1.wav"])
+    expect run_command(command).exit_code == 0
+    check_all_or_nothing(with_audio)
+  })
+}
+
+test "runs with and without --audio at once act as if one ran after the other" with scenarios {
+  with_tool(() => {
+    deliver(["1.wav", "day 2/ann-d42bac21880122d4-1.wav"])
+    check_concurrent(command, with_audio, busy: ["busy"])
   })
 }
 

@@ -1,7 +1,7 @@
 // Compares the log with what's in the audio folder.
 import big { Nat }
 import ./audio_folder { Entry }
-import ./clips { Cue, Take }
+import ./clips { Clip, Cue, Take }
 import ./take_log { file_key }
 import ./take_names { Tag, code_of }
 
@@ -9,6 +9,7 @@ pub type Pickup {
   pub readonly takes: List<Take>,    // The log's, with the missing ones marked, and then the found.
   pub readonly found: List<Take>,    // These are by number, and then by path.
   pub readonly unknown: List<Text>,  // The other .wav files that aren't logged.
+  highest: Map<Text, Nat>,           // Each code's highest number in the folder or the log.
 }
 
 // Two different clips have the same code, so a file's name couldn't say which of them it holds.
@@ -45,7 +46,24 @@ pub fn Pickup.of(cues: [Cue], log: [Take], entries: [Entry]) -> Pickup {
 
   numbered.sort_with((a, b) => a.0.compare(b.0) < 0)
   found = numbered.map(pair => pair.1)
-  Pickup { takes: mark_missing(log, entries) + found, found, unknown }
+  highest = highest_numbers(logged_tags.keys() + entries.filter_map(entry => Tag.of(entry.path)))
+  Pickup { takes: mark_missing(log, entries) + found, found, unknown, highest }
+}
+
+// What the clip's next take is to be saved as.
+pub fn Pickup.next_tag(self, clip: Clip) -> Tag {
+  code = code_of(clip)
+  Tag { number: (@highest.get(code) else Nat.zero()).add(Nat.from_u64(1)), code }
+}
+
+fn highest_numbers(tags: [Tag]) -> Map<Text, Nat> {
+  var highest = Map<Text, Nat>()
+  for tag in tags {
+    if highest.get(tag.code) is some(held) and held.compare(tag.number) >= 0 { continue }
+    highest[tag.code] = tag.number
+  }
+
+  highest
 }
 
 // Returns the position of the first cue that needs each code's clip.

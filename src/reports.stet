@@ -17,6 +17,7 @@ const unused_header = "file,reason,character,language,delivery,text\n"
 // there. Excel needs the byte-order mark to show accents.
 const list_prefix = "record-"
 const list_header = "\u{feff}file,status,character,language,delivery,text,lines\n"
+const named_list_header = "\u{feff}file,status,character,language,delivery,text,lines,save as,why\n"
 
 const new_name = "new-takes.csv"  // It has a recording list's columns.
 
@@ -29,8 +30,9 @@ pub fn render(tables: Tables) -> List<Report> {
     Report { name: unused_name, contents: unused_header + for_programs(tables.unused_takes) },
   ]
 
+  header = if tables.audio is none { list_header } else { named_list_header }
   for actor, rows in tables.recording_lists {
-    reports.push(Report { name: list_name(actor), contents: list_header + for_people(rows) })
+    reports.push(Report { name: list_name(actor), contents: header + for_people(rows) })
   }
 
   if tables.audio is some(audio) {
@@ -76,7 +78,8 @@ fn encode(take writer: csv.Writer, rows: Rows) -> Text {
   writer.take_text()
 }
 
-// Returns how a report with this name begins, or none if no report has such a name.
+// Returns how a report with this name begins, or none if no report has such a name. A recording
+// list may have `named_list_header` instead.
 pub fn header_for(name: Str) -> Text? {
   if name == map_name { return map_header }
   if name == unused_name { return unused_header }
@@ -92,7 +95,7 @@ pub fn header_for(name: Str) -> Text? {
 pub fn is_untouched(name: Str, contents: [u8]) -> Bool {
   claim if result and name.starts_with(list_prefix) {
     contents.utf8() is some(text)
-      and text.strip_prefix(list_header) is some(body)
+      and list_body(text) is some(body)
       and csv.rows(body, ',') returns rows
       and every row in rows { row.size >= 2 and row[0] == "" and row[1] == "" }
   }
@@ -106,12 +109,18 @@ pub fn is_untouched(name: Str, contents: [u8]) -> Bool {
 
   header = header_for(name) else return false
   text = contents.utf8() else return false
-  body = text.strip_prefix(header) else return false
-  if header != list_header { return true }
+  if header != list_header { return text.starts_with(header) }
 
+  body =
+    (if name == new_name { text.strip_prefix(header) } else { list_body(text) }) else return false
   rows = csv.rows(body, ',') catch _ { return false }
   if name == new_name { return rows.all(row => row is [_, "unreviewed", ..]) }
   rows.all(row => row is ["", "", ..])
+}
+
+// Returns what follows the header of a recording list, which was made with or without --audio.
+fn list_body(text: Str) -> Str? {
+  text.strip_prefix(list_header) else text.strip_prefix(named_list_header)
 }
 
 // Whether a file is named like a recording list, and none of these reports would take its place.
@@ -120,7 +129,9 @@ pub fn is_nobodys_list(name: Str, files: [Report]) -> Bool {
 }
 
 pub fn is_empty_list(contents: [u8]) -> Bool {
-  contents.strip_prefix(list_header) is some(body) and body.all(byte => byte is '\n' | '\r')
+  contents.utf8() is some(text)
+    and list_body(text) is some(body)
+    and body.bytes.all(byte => byte is '\n' | '\r')
 }
 
 pub fn summary(tables: Tables) -> Text {

@@ -134,7 +134,7 @@ spec fn is_recorded(clip: Clip, takes: [Take]) -> Bool {
 spec fn lists(row: [Text], clip: Clip) -> Bool {
   opaque
 
-  if row.size != 7 { return false }
+  if row.size is not 7 | 9 { return false }
   wording = Wording { character: row[2], language: row[3], delivery: row[4], text: row[5] }
   wording.reads_as(clip)
 }

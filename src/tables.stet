@@ -1,6 +1,6 @@
 // Lays a plan out as the rows of the reports, before they're written as CSV.
 import ./clips { Clip, Cue, Take, Wording }
-import ./matching { Plan, Unused }
+import ./matching { Plan, Reason, Unused }
 import ./pickup { Pickup }
 
 pub type Rows = List<List<Text>>
@@ -8,7 +8,7 @@ pub type Rows = List<List<Text>>
 pub data Tables {
   audio_map: Rows,                   // line, items, file, status, and the line's wording
   unused_takes: Rows,                // file, reason, and the take's wording
-  recording_lists: Map<Text, Rows>,  // by actor: two blanks, the wording, and the lines
+  recording_lists: Map<Text, Rows>,  // by actor: two blanks, the wording, lines, [save as, why]
   audio: AudioTables?,               // only with --audio
 }
 
@@ -26,7 +26,8 @@ pub fn Tables.of(plan: Plan, actors: [Text], pickup: Pickup? = none) -> Tables {
   claim every actor, rows in result.recording_lists { is_list_for(actor, rows, plan) }
 
   var recording_lists = Map<Text, Rows>()
-  for actor in actors { recording_lists[actor] = recording_list(plan, actor) }
+  naming = pickup.map(picked => Naming { pickup: picked, retakes: retakes(plan) })
+  for actor in actors { recording_lists[actor] = recording_list(plan, actor, naming) }
   Tables {
     audio_map: audio_map(plan),
     unused_takes: unused_takes(plan),
@@ -85,7 +86,7 @@ fn unused_takes(plan: Plan) -> Rows {
 }
 
 // The list is grouped by voice and delivery, so that the actor switches as seldom as possible.
-fn recording_list(plan: Plan, actor: Str) -> Rows {
+fn recording_list(plan: Plan, actor: Str, naming: Naming?) -> Rows {
   claim is_list_for(actor, result, plan)
 
   var work = work_for(plan, actor)
@@ -94,9 +95,35 @@ fn recording_list(plan: Plan, actor: Str) -> Rows {
     (clip.role.language[..], clip.role.character[..], clip.delivery[..])
   })
 
-  rows = work.map(cues => list_row(cues))
+  rows = work.map(cues => {
+    var row = list_row(cues)
+    if naming is some(names) { row += names.cells_for(cues[0]) }
+    row
+  })
+
   prove lists_in_order(actor, rows, plan, work.map(cues => cues[0].clip))
   rows
+}
+
+// What a list's last two columns are made from.
+data Naming { pickup: read Pickup, retakes: Map<Clip, Reason> }
+
+fn Naming.cells_for(self, cue: Cue) -> List<Text> {
+  [@pickup.next_tag(cue.clip).file_name(cue.actor), @retakes.get(cue.clip)?.label else "new"]
+}
+
+// Why each clip that has had a take must be recorded again. A missing file outranks a rejection.
+fn retakes(plan: Plan) -> Map<Clip, Reason> {
+  var reasons = Map<Clip, Reason>()
+  for unused in plan.unused {
+    match unused.reason {
+      :missing => reasons[unused.logged.clip] = :missing
+      :rejected => _ = reasons.get_or_insert(unused.logged.clip, :rejected)
+      :spare | :obsolete => {}
+    }
+  }
+
+  reasons
 }
 
 fn list_row(cues: [Cue]) -> List<Text> {
@@ -168,7 +195,7 @@ spec fn sets_aside(row: [Text], unused: Unused) -> Bool {
 
 // Whether a row of a recording list asks for this cue's wording, with no take logged in it.
 pub spec fn asks_for(row: [Text], cue: Cue) -> Bool {
-  row.size == 7 and row[0] == "" and row[1] == "" and shows(row, 2, cue.wording)
+  row.size is 7 | 9 and row[0] == "" and row[1] == "" and shows(row, 2, cue.wording)
 }
 
 // Whether the rows play each reused take, and nothing else.
