@@ -673,18 +673,31 @@ fn compare_with(expected: Model) {
   write_file("takes", sheet(log_header, expected.log_rows()))
   write_file("cast", model.cast_sheet)
   write_file("lists", model.lists_sheet)
-  expect run_command(command + " --lists lists") == CommandResult { stdout: expected.summary() }
+  for (path, contents) in expected.audio_files() { write_file("audio/{path}", contents) }
+  options = if expected.has_audio { with_audio } else { command }
+  expect run_command("{options} --lists lists") == CommandResult { stdout: expected.summary() }
   expect saved_rows("audio-map.csv") == expected.map_rows()
   expect saved_rows("unused-takes.csv") == expected.unused_rows()
   for actor in model.actors {
     expect saved_rows("record-{actor.lower_ascii()}.csv") == expected.list_rows(actor)
   }
+
+  if expected.has_audio {
+    expect saved_rows("new-takes.csv") == expected.new_rows()
+    expect saved_rows("unknown-files.csv") == expected.unknown_rows()
+  }
+
+  for (path, contents) in expected.audio_files() { expect read_file("audio/{path}") == contents }
 }
 
 test "the reports and the summary match a simple model" (expected: Model) with scenarios {
-  with_tool(() => compare_with(expected))
+  with_tool(() => compare_with(Model { ..expected, has_audio: false }))
+}
+
+test "they match it with an audio folder" (expected: Model) with scenarios {
+  with_tool(() => compare_with(Model { ..expected, has_audio: true }))
 }
 
 test "they match it for a script that has every kind of line in every voice" with scenarios {
-  with_tool(() => compare_with(model.every_line()))
+  with_tool(() => compare_with(Model { ..model.every_line(), has_audio: each(false, true) }))
 }

@@ -1,5 +1,7 @@
 // A slow model of the whole command. It's written from the spec, and uses none of the program's
 // code: what each text sounds like, and what each template expands to, is written out by hand.
+import codec
+import sha256
 
 pub const cast_sheet = """
   character,language,actor
@@ -69,6 +71,30 @@ table Phrase    | written: Str      | in_english: Int | in_turkish: Int {
   point_six     | "Say .6"          | 20              | 20
 }
 
+// The words that are hashed for each of those numbers, from 1 on.
+const spoken: List<Text> = [
+  "say [a|name]",
+  "say [a|sound]",
+  "say a",
+  "find [a|name]",
+  "say [i|name]",
+  "say [ı|name]",
+  "say [i|sound]",
+  "say [ı|sound]",
+  "one cat",
+  "two cats",
+  "one cow",
+  "two cows",
+  "bir kedi",
+  "iki kedi",
+  "say 6",
+  `say 6"`,
+  "say 1—5",
+  "say 1 5",
+  "say 6.",
+  "say .6",
+]
+
 type Wording = plain(Phrase) | letter_names | letter_sounds | counting
 
 fn Wording.written(self) -> Str {
@@ -115,6 +141,11 @@ fn Said.clip(self) -> (Int, Int) {
   (@voice.rank, if @voice.is_turkish() { @phrase.in_turkish } else { @phrase.in_english })
 }
 
+fn Said.code(self) -> Text {
+  names = "{@voice.language}\n{@voice.character}\n{@voice.delivery}".lower_ascii()
+  codec.hex(sha256.sha256("{names}\n{spoken[@clip().1 - 1]}")).first_bytes(16)
+}
+
 fn Said.cells(self) -> List<Text> {
   [@voice.character, @voice.language, @voice.delivery, @phrase.written]
 }
@@ -122,13 +153,49 @@ fn Said.cells(self) -> List<Text> {
 type Verdict = approved | unreviewed | rejected
 data Line { voice: Voice, wording: Wording }
 data Needed { line: Text, items: Text, said: Said }
-data Logged { file: Text, verdict: Verdict, said: Said }
+data Logged { file: Text, verdict: Verdict, said: Said, tag: Tag?, state: FileState }
 
-// A take starts from a clip that's needed, so that most takes fit a line or only just miss it.
-data Recording { source: u8, change: Change, verdict: Verdict }
+// The clip and the number that a file is named for.
+data Tag { said: Said, number: Int }
+type FileState = present | empty | absent
+
+table Number | written: Str | value: Int {
+  one        | "1"          | 1
+  padded     | "01"         | 1
+  two        | "2"          | 2
+  ten        | "10"         | 10
+}
+
+// A take starts from a clip that's needed, so that most takes fit a line or only just miss it. If
+// it has a number, its file is named for that clip, even if the log gives it other words.
+data Recording {
+  source: u8,
+  change: Change,
+  verdict: Verdict,
+  number: Number? = none,
+  state: FileState = :present,
+}
+
 type Change = nothing | voice(Voice) | phrase(Phrase) | both(Said)
 
-pub data Model { lines: List<Line>, recordings: List<Recording> }
+// A file that the studio has sent, and that isn't logged.
+data Arrival { source: u8, change: Change, number: Number, place: Place, is_empty: Bool }
+data Unlogged { file: Text, tag: Tag, is_empty: Bool, is_hidden: Bool }
+
+table Place  | start: Str      | is_hidden: Bool {
+  top        | "ann"           | false
+  deep       | "day 2/late/bo" | false
+  capitals   | "CY"            | false
+  dot_file   | "day 2/._ann"   | true
+  dot_folder | ".trash/ann"    | true
+}
+
+pub data Model {
+  lines: List<Line>,
+  recordings: List<Recording>,
+  arrivals: List<Arrival> = [],
+  has_audio: Bool = false,
+}
 
 fn Model.needed(self) -> List<Needed> {
   var needed = List<Needed>()
@@ -141,22 +208,120 @@ fn Model.needed(self) -> List<Needed> {
   needed
 }
 
-fn Model.log(self) -> List<Logged> {
+fn Model.said(self, pick: u8, change: Change) -> Said {
   sources = @needed().map(need => need.said) + [Said { voice: :owl, phrase: :a_name }]
+  source = sources[Int(pick) % sources.size]
+  match change {
+    :nothing => source
+    :voice(voice) => Said { ..source, voice }
+    :phrase(phrase) => Said { ..source, phrase }
+    :both(other) => other
+  }
+}
+
+fn Model.log(self) -> List<Logged> {
   var log = List<Logged>()
   for at, recording in @recordings {
-    source = sources[Int(recording.source) % sources.size]
-    said = match recording.change {
-      :nothing => source
-      :voice(voice) => Said { ..source, voice }
-      :phrase(phrase) => Said { ..source, phrase }
-      :both(other) => other
-    }
-
-    log.push(Logged { file: "{at}.wav", verdict: recording.verdict, said })
+    named_for = @said(recording.source, :nothing)
+    ending = recording.number.map(number => "-{named_for.code()}-{number.written}") else ""
+    log.push(Logged {
+      file: "{at}{ending}.wav",
+      verdict: recording.verdict,
+      said: @said(recording.source, recording.change),
+      tag: recording.number.map(number => Tag { said: named_for, number: number.value }),
+      state: if @has_audio { recording.state } else { :present },
+    })
   }
 
   log
+}
+
+fn Model.unlogged(self) -> List<Unlogged> {
+  var unlogged = List<Unlogged>()
+  for at, arrival in @arrivals {
+    said = @said(arrival.source, arrival.change)
+    file = "{arrival.place.start}{at}-{said.code()}-{arrival.number.written}.wav"
+    unlogged.push(Unlogged {
+      file: if arrival.place is :capitals { file.upper_ascii() } else { file },
+      tag: Tag { said, number: arrival.number.value },
+      is_empty: arrival.is_empty,
+      is_hidden: arrival.place.is_hidden,
+    })
+  }
+
+  unlogged
+}
+
+// Each file's path in the audio folder, and what's in it.
+pub fn Model.audio_files(self) -> List<(Text, Text)> {
+  var files: List<(Text, Text)> = [("invoice.txt", "Paid")]
+  for logged in @log() {
+    if logged.state is :absent { continue }
+    files.push((logged.file, if logged.state is :empty { "" } else { "RIFF" }))
+  }
+
+  for sent in @unlogged() {
+    files.push((sent.file, if sent.is_empty { "" } else { "RIFF" }))
+  }
+
+  files
+}
+
+fn Model.seen(self) -> List<Unlogged> {
+  @unlogged().filter(sent => @has_audio and not sent.is_hidden)
+}
+
+fn Model.found(self) -> List<Logged> {
+  needed = @needed()
+  tags = @log().filter_map(logged => logged.tag)
+  @seen().sorted_by(sent => (sent.tag.number, sent.file[..])).filter_map(sent => {
+    clip = sent.tag.said.clip()
+    need = try needed.first_where(other => other.said.clip() == clip)
+    is_logged = tags.any(tag => tag.said.clip() == clip and tag.number == sent.tag.number)
+    if sent.is_empty or is_logged { return none }
+    Logged {
+      file: sent.file,
+      verdict: :unreviewed,
+      said: need.said,
+      tag: sent.tag,
+      state: :present,
+    }
+  })
+}
+
+fn Model.takes(self) -> List<Logged> { @log() + @found() }
+
+pub fn Model.new_rows(self) -> List<List<Text>> {
+  @found().map(new => row([new.file, "unreviewed"], new.said) + [@lines_cell(new.said)])
+}
+
+pub fn Model.unknown_rows(self) -> List<List<Text>> {
+  found = @found().map(new => new.file)
+  @seen().map(sent => sent.file).filter(file => not found.has(file)).sorted().map(file => [file])
+}
+
+fn Model.lines_cell(self, said: Said) -> Text {
+  var lines = @needed().filter(need => need.said.clip() == said.clip()).map(need => need.line)
+  lines.dedup()
+  lines.join(" / ")
+}
+
+// The last two cells of a clip that's on a list.
+fn Model.naming_cells(self, said: Said) -> List<Text> {
+  if not @has_audio { return [] }
+
+  tags = @log().filter_map(logged => logged.tag) + @seen().map(sent => sent.tag)
+  highest = tags.filter(tag => tag.said.clip() == said.clip()).map(tag => tag.number).max() else 0
+  earlier = @log().filter(logged => logged.said.clip() == said.clip())
+  why = if earlier.any(logged => logged.verdict is not :rejected) {
+    "file is missing"
+  } else if earlier.is_empty() {
+    "new"
+  } else {
+    "rejected"
+  }
+
+  ["{said.voice.actor.lower_ascii()}-{said.code()}-{highest + 1}.wav", why]
 }
 
 pub fn Model.script_rows(self) -> List<List<Text>> {
@@ -174,13 +339,13 @@ pub fn Model.log_rows(self) -> List<List<Text>> {
 fn row(start: [Text], said: Said) -> List<Text> { start + said.cells() }
 
 fn chosen(log: [Logged], said: Said) -> Logged? {
-  fitting = log.filter(logged => logged.said.clip() == said.clip())
+  fitting = log.filter(logged => logged.said.clip() == said.clip() and logged.state is :present)
   fitting.last_where(logged => logged.verdict is :approved)
     else fitting.last_where(logged => logged.verdict is :unreviewed)
 }
 
 pub fn Model.map_rows(self) -> List<List<Text>> {
-  log = @log()
+  log = @takes()
   @needed().filter_map(need => {
     logged = try chosen(log, need.said)
     row([need.line, need.items, logged.file, logged.verdict.name], need.said)
@@ -189,12 +354,14 @@ pub fn Model.map_rows(self) -> List<List<Text>> {
 
 pub fn Model.unused_rows(self) -> List<List<Text>> {
   needed = @needed()
-  log = @log()
+  log = @takes()
   log.filter_map(logged => {
     is_needed = needed.any(need => need.said.clip() == logged.said.clip())
     if is_needed and chosen(log, logged.said) == logged { return none }
     reason = if logged.verdict is :rejected {
       "rejected"
+    } else if is_needed and logged.state is not :present {
+      "file is missing"
     } else if is_needed {
       "another take was chosen"
     } else {
@@ -207,7 +374,7 @@ pub fn Model.unused_rows(self) -> List<List<Text>> {
 
 pub fn Model.list_rows(self, actor: Str) -> List<List<Text>> {
   needed = @needed()
-  log = @log()
+  log = @takes()
   var rows = List<List<Text>>()
   for rank in 1..=6 {
     for need in needed {
@@ -215,9 +382,7 @@ pub fn Model.list_rows(self, actor: Str) -> List<List<Text>> {
       sharing = needed.filter(other => other.said.clip() == need.said.clip())
       if sharing[0] != need or chosen(log, need.said) is not none { continue }
 
-      var lines = sharing.map(other => other.line)
-      lines.dedup()
-      rows.push(row(["", ""], need.said) + [lines.join(" / ")])
+      rows.push(row(["", ""], need.said) + [@lines_cell(need.said)] + @naming_cells(need.said))
     }
   }
 
@@ -226,11 +391,15 @@ pub fn Model.list_rows(self, actor: Str) -> List<List<Text>> {
 
 pub fn Model.summary(self) -> Text {
   unused = @unused_rows().size
-  reused = @recordings.size - unused
+  reused = @takes().size - unused
   missing = actors.sum(actor => @list_rows(actor).size)
   var summary = "{counted(reused + missing, "clip")} needed: {reused} reused, {missing} to record\n"
   for actor in actors { summary.add("  {actor}: {@list_rows(actor).size}\n") }
-  summary + "{counted(unused, "take")} unused\n"
+  summary.add("{counted(unused, "take")} unused\n")
+  if not @has_audio { return summary }
+
+  absent = @unused_rows().count(cells => cells[1] == "file is missing")
+  summary + "Audio: {@found().size} found, {absent} missing, {@unknown_rows().size} unknown\n"
 }
 
 fn counted(count: Int, noun: Str) -> Text {
