@@ -1,6 +1,6 @@
 #!/bin/sh
 # Runs the built program on far more than an app would have: a template of 100,000 clips, one clip
-# that 50,000 lines share, and 100,000 takes.
+# that 50,000 lines share, 100,000 takes, and a folder of 100,000 files.
 set -eu
 
 printf 'character,language,actor\nOwl,en,Ann\n' > cast.csv
@@ -29,3 +29,22 @@ END
 [ "$(wc -l < plan/audio-map.csv)" -eq 50001 ]
 [ "$(wc -l < plan/record-ann.csv)" -eq 50002 ]
 [ "$(wc -l < plan/unused-takes.csv)" -eq 50001 ]
+
+# Half of the 100,000 files are logged, and the other half are the retakes that the list asks for.
+mkdir -p audio/retakes
+run_with_audio() {
+  "$PROGRAM" --script script.csv --takes takes.csv --cast cast.csv --lists lists.csv --out plan \
+    --audio audio > summary
+}
+
+awk -F, '$2 == "approved" { file = "audio/" $1; print "RIFF" > file; close(file) }' takes.csv
+run_with_audio
+awk -F, '$9 == "rejected" { file = "audio/retakes/" $8; print "RIFF" > file; close(file) }' \
+  plan/record-ann.csv
+run_with_audio
+diff - summary <<'END'
+100,001 clips needed: 100,000 reused, 1 to record
+  Ann: 1
+50,000 takes unused
+Audio: 50,000 found, 0 missing, 0 unknown
+END
