@@ -35,10 +35,14 @@ Options is cli.Cli { audio as "--audio DIR", out as "--out DIR" }
 claim before output.save(_, files) {
   last Cast.read(_) returned voices
     and last script.read(_, _, _, _) returned cues
-    and last take_log.read(_, _) returned takes
+    and last take_log.read(_, _) returned log
     and last reports.render(rows) returned rendered
     and rendered == files
-    and rules.are_kept(rows, cues, takes, voices)
+    and if Pickup.of never called {
+      rules.are_kept(rows, cues, log, voices)
+    } else {
+      last Pickup.of(_, _, _) returned pickup and rules.are_kept(rows, cues, pickup.takes, voices)
+    }
 }
 
 // The last reports never give way to ones that are made from more than 1,000,000 lines.
@@ -121,7 +125,7 @@ fn run(options: Options) {
   takes = if pickup is some(picked) { picked.takes[..] } else { log[..] }
 
   tables = Tables.of(matching.plan(cues, takes), voices.actors(), pickup)
-  proof rules.tables_keep_them(cues, takes, voices)
+  proof rules.tables_keep_them(tables, cues, takes, voices)
   save(out, reports.render(tables))
   for line in reports.summary(tables).lines() { Console.print(printf.replace_control_chars(line)) }
 }

@@ -17,12 +17,20 @@ pub data SharedCode { first_text: Text, second_text: Text }
 
 // The entries are in the order of their paths.
 pub fn Pickup.of(cues: [Cue], log: [Take], entries: [Entry]) -> Pickup {
+  claim if succeeds { result.keeps_the_log(log) }
+  claim if succeeds { result.notices_missing_files(entries) }
+  claim if succeeds { result.finds_only_named_takes(cues, log, entries) }
+  claim if succeeds { result.knows_used_numbers(log, entries) }
+  claim if succeeds { have_own_codes(cues) }
+
   first_cues = first_cue_by_code(cues)
   logged_keys = Set.of(log.map(logged => file_key(logged.file)))
-  logged_tags = Set.of(log.filter_map(logged => Tag.of(file_key(logged.file))))
+  logged_tags = tags_in_log(log)
 
   var numbered = List<(Nat, Take)>(), found_keys = Set<Text>(), unknown = List<Text>()
   for entry in entries {
+    invariant every pair in numbered { is_found(pair.1, cues, log, entries) }
+
     key = key_of(entry)
     if entry.kind is :folder or logged_keys.has(key) { continue }
 
@@ -46,17 +54,46 @@ pub fn Pickup.of(cues: [Cue], log: [Take], entries: [Entry]) -> Pickup {
 
   numbered.sort_with((a, b) => a.0.compare(b.0) < 0)
   found = numbered.map(pair => pair.1)
-  highest = highest_numbers(logged_tags.keys() + entries.filter_map(entry => Tag.of(entry.path)))
+  highest = highest_numbers(logged_tags.keys() + tags_in_folder(entries))
   Pickup { takes: mark_missing(log, entries) + found, found, unknown, highest }
 }
 
 // What the clip's next take is to be saved as.
 pub fn Pickup.next_tag(self, clip: Clip) -> Tag {
+  claim result.code == code_of(clip) and not @is_used_up(result)
+
   code = code_of(clip)
   Tag { number: (@highest.get(code) else Nat.zero()).add(Nat.from_u64(1)), code }
 }
 
+pub fn tag_of(logged: Take) -> Tag? { Tag.of(file_key(logged.file)) }
+
+fn tags_in_log(log: [Take]) -> Set<Tag> {
+  claim every logged in log {
+    tag_of(logged) returns _ and if tag_of(logged) is some(tag) { result.has(tag) }
+  }
+
+  var tags = Set<Tag>()
+  for logged in log {
+    if tag_of(logged) is some(tag) { _ = tags.add(tag) }
+  }
+
+  tags
+}
+
+fn tags_in_folder(entries: [Entry]) -> List<Tag> {
+  claim every entry in entries {
+    Tag.of(entry.path) returns _ and if Tag.of(entry.path) is some(tag) { result.has(tag) }
+  }
+
+  entries.filter_map(entry => Tag.of(entry.path))
+}
+
 fn highest_numbers(tags: [Tag]) -> Map<Text, Nat> {
+  claim every tag in tags {
+    result.get(tag.code) is some(held) and tag.number.value() <= held.value()
+  }
+
   var highest = Map<Text, Nat>()
   for tag in tags {
     if highest.get(tag.code) is some(held) and held.compare(tag.number) >= 0 { continue }
@@ -68,6 +105,12 @@ fn highest_numbers(tags: [Tag]) -> Map<Text, Nat> {
 
 // Returns the position of the first cue that needs each code's clip.
 fn first_cue_by_code(cues: [Cue]) -> Map<Text, Size> {
+  claim if succeeds {
+    every code, at in result { at < cues.size and has_code(cues[at].clip, code) }
+  }
+
+  claim if succeeds { have_own_codes(cues) }
+
   var first_cues = Map<Text, Size>()
   for at, cue in cues {
     first = cues[first_cues.get_or_insert(code_of(cue.clip), at)]
@@ -80,9 +123,21 @@ fn first_cue_by_code(cues: [Cue]) -> Map<Text, Size> {
 }
 
 fn mark_missing(log: [Take], entries: [Entry]) -> List<Take> {
+  claim result.size == log.size
+  claim every at, logged in log {
+    result[at] == Take { ..logged, is_missing: result[at].is_missing }
+  }
+
+  claim every logged in result { logged.is_missing or is_there(logged.file, entries) }
+
   // Where a disk tells A.wav from a.wav, the app might play either, unless the log spells one out.
   var by_path = Map<Text, Bool>(), by_key = Map<Text, Bool>()
   for entry in entries {
+    invariant every path, is_playable in by_path { not is_playable or is_there(path, entries) }
+    invariant every key, is_playable in by_key {
+      not is_playable or any other in entries { other.kind is :playable and has_key(other, key) }
+    }
+
     is_playable = entry.kind is :playable
     by_path[entry.path] = is_playable
     edit are_all_playable = by_key.get_or_insert(key_of(entry), true)
@@ -98,3 +153,76 @@ fn mark_missing(log: [Take], entries: [Entry]) -> List<Take> {
 // The slashes keep a space at either end from being trimmed, since " a.wav" isn't a.wav on any
 // disk.
 fn key_of(entry: Entry) -> Text { file_key("./{entry.path}/") }
+
+// The rest of this file defines the terms that the claims use.
+
+// The takes are the log's, with their files, statuses and words as they were, and then the found.
+pub spec fn Pickup.keeps_the_log(self, log: [Take]) -> Bool {
+  @takes.size == log.size + @found.size
+    and (every at, logged in log {
+      @takes[at] == Take { ..logged, is_missing: @takes[at].is_missing }
+    })
+    and @takes[log.size..] == @found
+}
+
+pub spec fn Pickup.notices_missing_files(self, entries: [Entry]) -> Bool {
+  every logged in @takes { logged.is_missing or is_there(logged.file, entries) }
+}
+
+// Whether the folder has a file that can be played at this path, as the log compares paths.
+pub spec fn is_there(file: Str, entries: [Entry]) -> Bool {
+  any entry in entries {
+    entry.kind is :playable
+      and (entry.path == file or (file_key(file) returns _ and has_key(entry, file_key(file))))
+  }
+}
+
+spec fn has_key(entry: Entry, key: Str) -> Bool { key_of(entry) returns _ and key_of(entry) == key }
+
+// A found take is unreviewed, and has the words of a cue whose code is in its name. No row of the
+// log has that code and number, so a rejected take can't come back as a copy.
+pub spec fn Pickup.finds_only_named_takes(
+  self,
+  cues: [Cue],
+  log: [Take],
+  entries: [Entry],
+) -> Bool {
+  every new in @found { is_found(new, cues, log, entries) }
+}
+
+spec fn is_found(new: Take, cues: [Cue], log: [Take], entries: [Entry]) -> Bool {
+  new.status is :unreviewed
+    and (any entry in entries { entry.path == new.file and entry.kind is :playable })
+    and (any cue in cues { cue.clip == new.clip and cue.wording == new.wording })
+    and Tag.of(new.file) returns _
+    and Tag.of(new.file) is some(tag)
+    and has_code(new.clip, tag.code)
+    and every logged in log { tag_of(logged) returns _ and tag_of(logged) != tag }
+}
+
+pub spec fn Pickup.knows_used_numbers(self, log: [Take], entries: [Entry]) -> Bool {
+  (every logged in log {
+    tag_of(logged) returns _ and if tag_of(logged) is some(tag) { @is_used_up(tag) }
+  })
+    and every entry in entries {
+      Tag.of(entry.path) returns _ and if Tag.of(entry.path) is some(tag) { @is_used_up(tag) }
+    }
+}
+
+pub spec fn Pickup.is_used_up(self, tag: Tag) -> Bool {
+  @highest.get(tag.code) is some(held) and tag.number.value() <= held.value()
+}
+
+pub spec fn have_own_codes(cues: [Cue]) -> Bool {
+  every cue in cues {
+    every other in cues {
+      every code: Text {
+        if has_code(cue.clip, code) and has_code(other.clip, code) { cue.clip == other.clip }
+      }
+    }
+  }
+}
+
+pub spec fn has_code(clip: Clip, code: Str) -> Bool {
+  code_of(clip) returns _ and code_of(clip) == code
+}

@@ -8,16 +8,16 @@ import ./tables { Rows, Tables, asks_for, is_list_for, lists_in_order, plays, sh
 part proofs/rules
 
 // The rules hold of the tables that are made from any cues and takes that were read.
-pub proof fn tables_keep_them(cues: [Cue], takes: [Take], voices: Cast) {
+pub proof fn tables_keep_them(made: Tables, cues: [Cue], takes: [Take], voices: Cast) {
   require every cue in cues {
     cue.wording.reads_as(cue.clip) and voices.actor_for(cue.clip.role) == cue.actor
   }
 
   require every logged in takes { logged.wording.reads_as(logged.clip) }
-  claim are_kept(Tables.of(matching.plan(cues, takes), voices.actors()), cues, takes, voices)
+  require made.lay_out(matching.plan(cues, takes), voices.actors())
+  claim are_kept(made, cues, takes, voices)
 
   plan = matching.plan(cues, takes)
-  made = Tables.of(plan, voices.actors())
   prove every clip, waiting in plan.to_record {
     waiting[0].wording.reads_as(clip)
       and cues.has(waiting[0])

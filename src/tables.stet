@@ -20,10 +20,7 @@ pub data AudioTables {
 
 // An actor with nothing to record gets an empty list.
 pub fn Tables.of(plan: Plan, actors: [Text], pickup: Pickup? = none) -> Tables {
-  claim is_map_of(result.audio_map, plan)
-  claim are_unused_in(result.unused_takes, plan)
-  claim every actor in actors { result.recording_lists.has(actor) }
-  claim every actor, rows in result.recording_lists { is_list_for(actor, rows, plan) }
+  claim result.lay_out(plan, actors)
 
   var recording_lists = Map<Text, Rows>()
   naming = pickup.map(picked => Naming { pickup: picked, retakes: retakes(plan) })
@@ -165,6 +162,13 @@ fn cells_of(wording: Wording) -> List<Text> {
 }
 
 // The rest of this file defines the terms that the claims use.
+
+pub spec fn Tables.lay_out(self, plan: Plan, actors: [Text]) -> Bool {
+  is_map_of(@audio_map, plan)
+    and are_unused_in(@unused_takes, plan)
+    and (every actor in actors { @recording_lists.has(actor) })
+    and every actor, rows in @recording_lists { is_list_for(actor, rows, plan) }
+}
 
 // Whether a row has this wording in the four cells from `at` on.
 pub spec fn shows(row: [Text], at: Int, wording: Wording) -> Bool {
