@@ -45,6 +45,19 @@ claim before output.save(_, files) {
     }
 }
 
+// With --audio, the map and the lists' names agree with the log and with what was in the folder.
+claim before output.save(_, _) {
+  Pickup.of never called
+    or (last script.read(_, _, _, _) returned cues
+      and last take_log.read(_, _) returned log
+      and last audio_folder.list(_) returned entries
+      and last Pickup.of(_, _, _) returned pickup
+      and last reports.render(rows) returned _
+      and pickup.is_of(cues, log, entries)
+      and rules.plays_only_what_is_there(rows, entries)
+      and rules.offers_only_new_names(rows, cues, log, entries))
+}
+
 // The last reports never give way to ones that are made from more than 1,000,000 lines.
 claim before output.save(_, _) {
   last script.read(_, _, _, _) returned cues and cues.size <= 1_000_000
@@ -106,6 +119,8 @@ fn save(out: cli.File, files: [reports.Report]) {
 }
 
 fn run(options: Options) {
+  claim before output.save(_, _) { (options.audio is none) == (Pickup.of never called) }
+
   out = options.out
   voices = read_sheet(options.cast, out, text => Cast.read(text))
   lists = if options.lists is some(file) {
@@ -126,6 +141,7 @@ fn run(options: Options) {
 
   tables = Tables.of(matching.plan(cues, takes), voices.actors(), pickup)
   proof rules.tables_keep_them(tables, cues, takes, voices)
+  proof if pickup is some(picked) { rules.names_are_new(tables, cues, log, picked) }
   save(out, reports.render(tables))
   for line in reports.summary(tables).lines() { Console.print(printf.replace_control_chars(line)) }
 }

@@ -17,11 +17,7 @@ pub data SharedCode { first_text: Text, second_text: Text }
 
 // The entries are in the order of their paths.
 pub fn Pickup.of(cues: [Cue], log: [Take], entries: [Entry]) -> Pickup {
-  claim if succeeds { result.keeps_the_log(log) }
-  claim if succeeds { result.notices_missing_files(entries) }
-  claim if succeeds { result.finds_only_named_takes(cues, log, entries) }
-  claim if succeeds { result.knows_used_numbers(log, entries) }
-  claim if succeeds { have_own_codes(cues) }
+  claim if succeeds { result.is_of(cues, log, entries) }
 
   first_cues = first_cue_by_code(cues)
   logged_keys = Set.of(log.map(logged => file_key(logged.file)))
@@ -60,7 +56,7 @@ pub fn Pickup.of(cues: [Cue], log: [Take], entries: [Entry]) -> Pickup {
 
 // What the clip's next take is to be saved as.
 pub fn Pickup.next_tag(self, clip: Clip) -> Tag {
-  claim result.code == code_of(clip) and not @is_used_up(result)
+  claim has_code(clip, result.code) and not @is_used_up(result)
 
   code = code_of(clip)
   Tag { number: (@highest.get(code) else Nat.zero()).add(Nat.from_u64(1)), code }
@@ -156,8 +152,16 @@ fn key_of(entry: Entry) -> Text { file_key("./{entry.path}/") }
 
 // The rest of this file defines the terms that the claims use.
 
+pub spec fn Pickup.is_of(self, cues: [Cue], log: [Take], entries: [Entry]) -> Bool {
+  @keeps_the_log(log)
+    and @notices_missing_files(entries)
+    and @finds_only_named_takes(cues, log, entries)
+    and @knows_used_numbers(log, entries)
+    and have_own_codes(cues)
+}
+
 // The takes are the log's, with their files, statuses and words as they were, and then the found.
-pub spec fn Pickup.keeps_the_log(self, log: [Take]) -> Bool {
+spec fn Pickup.keeps_the_log(self, log: [Take]) -> Bool {
   @takes.size == log.size + @found.size
     and (every at, logged in log {
       @takes[at] == Take { ..logged, is_missing: @takes[at].is_missing }
@@ -165,7 +169,7 @@ pub spec fn Pickup.keeps_the_log(self, log: [Take]) -> Bool {
     and @takes[log.size..] == @found
 }
 
-pub spec fn Pickup.notices_missing_files(self, entries: [Entry]) -> Bool {
+spec fn Pickup.notices_missing_files(self, entries: [Entry]) -> Bool {
   every logged in @takes { logged.is_missing or is_there(logged.file, entries) }
 }
 
@@ -181,12 +185,7 @@ spec fn has_key(entry: Entry, key: Str) -> Bool { key_of(entry) returns _ and ke
 
 // A found take is unreviewed, and has the words of a cue whose code is in its name. No row of the
 // log has that code and number, so a rejected take can't come back as a copy.
-pub spec fn Pickup.finds_only_named_takes(
-  self,
-  cues: [Cue],
-  log: [Take],
-  entries: [Entry],
-) -> Bool {
+spec fn Pickup.finds_only_named_takes(self, cues: [Cue], log: [Take], entries: [Entry]) -> Bool {
   every new in @found { is_found(new, cues, log, entries) }
 }
 
@@ -200,7 +199,7 @@ spec fn is_found(new: Take, cues: [Cue], log: [Take], entries: [Entry]) -> Bool 
     and every logged in log { tag_of(logged) returns _ and tag_of(logged) != tag }
 }
 
-pub spec fn Pickup.knows_used_numbers(self, log: [Take], entries: [Entry]) -> Bool {
+spec fn Pickup.knows_used_numbers(self, log: [Take], entries: [Entry]) -> Bool {
   (every logged in log {
     tag_of(logged) returns _ and if tag_of(logged) is some(tag) { @is_used_up(tag) }
   })
@@ -213,7 +212,7 @@ pub spec fn Pickup.is_used_up(self, tag: Tag) -> Bool {
   @highest.get(tag.code) is some(held) and tag.number.value() <= held.value()
 }
 
-pub spec fn have_own_codes(cues: [Cue]) -> Bool {
+spec fn have_own_codes(cues: [Cue]) -> Bool {
   every cue in cues {
     every other in cues {
       every code: Text {

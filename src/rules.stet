@@ -1,9 +1,14 @@
-// Rules 1 to 6 in NOTES.md, stated of the reports' rows and the texts that were written. The plan
-// in between doesn't appear in them.
+// Rules 1 to 6, 10 and 12 in NOTES.md, stated of the reports' rows and the texts that were written.
+// The plan in between doesn't appear in them.
+import ./audio_folder { Entry }
 import ./cast { Cast }
 import ./clips { Clip, Cue, Take, Wording }
 import ./matching { Plan }
-import ./tables { Rows, Tables, asks_for, is_list_for, lists_in_order, plays, shows }
+import ./pickup { Pickup, is_there, tag_of }
+import ./tables {
+  Rows, Tables, are_named, asks_for, is_list_for, is_name_for, lists_in_order, plays, shows,
+}
+import ./take_names { Tag }
 
 part proofs/rules
 
@@ -34,6 +39,25 @@ pub proof fn tables_keep_them(made: Tables, cues: [Cue], takes: [Take], voices: 
   prove lists_only_what_is_missing(made, cues, takes, voices)
   prove lists_no_clip_twice(made)
   prove tells_unused_from_played(made, takes)
+}
+
+// A number that isn't used up is new to the log, and to the folder that was searched.
+pub proof fn names_are_new(made: Tables, cues: [Cue], log: [Take], pickup: Pickup) {
+  require matching.plan(cues, pickup.takes) returns _
+  require every _, rows in made.recording_lists {
+    are_named(rows, matching.plan(cues, pickup.takes), pickup)
+  }
+
+  claim every entries: List<Entry> {
+    if pickup.is_of(cues, log, entries) { offers_only_new_names(made, cues, log, entries) }
+  } by {
+    prove every tag: Tag {
+      not pickup.is_of(cues, log, entries) or pickup.is_used_up(tag) or is_new(tag, log, entries)
+    }
+  }
+
+  plan = matching.plan(cues, pickup.takes)
+  prove every _, waiting in plan.to_record { cues.has(waiting[0]) }
 }
 
 pub spec fn are_kept(tables: Tables, cues: [Cue], takes: [Take], voices: Cast) -> Bool {
@@ -122,6 +146,33 @@ spec fn tells_unused_from_played(tables: Tables, takes: [Take]) -> Bool {
     and every row in tables.unused_takes {
       any logged in takes { row.get(0) == logged.file and shows(row, 2, logged.wording) }
     }
+}
+
+// Rule 12. Each file in the map was seen in the audio folder, and wasn't empty.
+pub spec fn plays_only_what_is_there(tables: Tables, entries: [Entry]) -> Bool {
+  every row in tables.audio_map { row.size == 8 and is_there(row[2], entries) }
+}
+
+// Rule 10. Each row's name has its clip's code, and a number that nothing has with that code.
+pub spec fn offers_only_new_names(
+  tables: Tables,
+  cues: [Cue],
+  log: [Take],
+  entries: [Entry],
+) -> Bool {
+  every _, rows in tables.recording_lists {
+    every row in rows {
+      row.size == 9 and any cue in cues {
+        asks_for(row, cue)
+          and any tag: Tag { is_name_for(row[7], cue, tag) and is_new(tag, log, entries) }
+      }
+    }
+  }
+}
+
+spec fn is_new(tag: Tag, log: [Take], entries: [Entry]) -> Bool {
+  (every logged in log { tag_of(logged) returns _ and tag_of(logged) != tag })
+    and every entry in entries { Tag.of(entry.path) returns _ and Tag.of(entry.path) != tag }
 }
 
 spec fn is_recorded(clip: Clip, takes: [Take]) -> Bool {

@@ -1,7 +1,8 @@
 // Lays a plan out as the rows of the reports, before they're written as CSV.
 import ./clips { Clip, Cue, Take, Wording }
 import ./matching { Plan, Reason, Unused }
-import ./pickup { Pickup }
+import ./pickup { Pickup, has_code }
+import ./take_names { Tag }
 
 pub type Rows = List<List<Text>>
 
@@ -21,6 +22,9 @@ pub data AudioTables {
 // An actor with nothing to record gets an empty list.
 pub fn Tables.of(plan: Plan, actors: [Text], pickup: Pickup? = none) -> Tables {
   claim result.lay_out(plan, actors)
+  claim if pickup is some(picked) {
+    every _, rows in result.recording_lists { are_named(rows, plan, picked) }
+  }
 
   var recording_lists = Map<Text, Rows>()
   naming = pickup.map(picked => Naming { pickup: picked, retakes: retakes(plan) })
@@ -85,6 +89,7 @@ fn unused_takes(plan: Plan) -> Rows {
 // The list is grouped by voice and delivery, so that the actor switches as seldom as possible.
 fn recording_list(plan: Plan, actor: Str, naming: Naming?) -> Rows {
   claim is_list_for(actor, result, plan)
+  claim if naming is some(names) { are_named(result, plan, names.pickup) }
 
   var work = work_for(plan, actor)
   work.sort_by(cues => {
@@ -106,6 +111,10 @@ fn recording_list(plan: Plan, actor: Str, naming: Naming?) -> Rows {
 data Naming { pickup: read Pickup, retakes: Map<Clip, Reason> }
 
 fn Naming.cells_for(self, cue: Cue) -> List<Text> {
+  claim result.size == 2 and any tag: Tag {
+    is_name_for(result[0], cue, tag) and not @pickup.is_used_up(tag)
+  }
+
   [@pickup.next_tag(cue.clip).file_name(cue.actor), @retakes.get(cue.clip)?.label else "new"]
 }
 
@@ -235,4 +244,22 @@ pub spec fn lists_in_order(actor: Str, rows: Rows, plan: Plan, clips: [Clip]) ->
         and asks_for(rows[at], waiting[0])
     })
     and every clip, waiting in plan.to_record { waiting[0].actor != actor or clips.has(clip) }
+}
+
+// Whether each row has a name for the clip that it asks for, with a number that isn't used up.
+pub spec fn are_named(rows: Rows, plan: Plan, pickup: Pickup) -> Bool {
+  every row in rows {
+    row.size == 9 and any _, waiting in plan.to_record {
+      asks_for(row, waiting[0]) and any tag: Tag {
+        is_name_for(row[7], waiting[0], tag) and not pickup.is_used_up(tag)
+      }
+    }
+  }
+}
+
+// Whether a name is written from the cue's actor and this tag, which has the code of its clip.
+pub spec fn is_name_for(name: Str, cue: Cue, tag: Tag) -> Bool {
+  has_code(cue.clip, tag.code)
+    and tag.file_name(cue.actor) returns _
+    and name == tag.file_name(cue.actor)
 }
