@@ -50,14 +50,7 @@ pub proof fn names_are_new(made: Tables, cues: [Cue], log: [Take], pickup: Picku
 
   claim every entries: List<Entry> {
     if pickup.is_of(cues, log, entries) { offers_only_new_names(made, cues, log, entries) }
-  } by {
-    prove every tag: Tag {
-      not pickup.is_of(cues, log, entries) or pickup.is_used_up(tag) or is_new(tag, log, entries)
-    }
   }
-
-  plan = matching.plan(cues, pickup.takes)
-  prove every _, waiting in plan.to_record { cues.has(waiting[0]) }
 }
 
 pub spec fn are_kept(tables: Tables, cues: [Cue], takes: [Take], voices: Cast) -> Bool {
