@@ -42,36 +42,71 @@ A slot can be in a mark, as in `[{letter}|sound]`.
 
 ## What it writes
 - **audio-map.csv** has the file to play for each line that has a fitting take. For a template, `items` says which clip it is, as in `animal=cat;number=2`. The last approved take is chosen, or else the last unreviewed one.
-- **record-ACTOR.csv** has each clip that the actor must record, with the lines that need it. To log new takes, copy its whole rows to the end of the log, and fill in `file` and `status` there. So give the log a list's columns, in the same order and with `lines` last, as example/takes.csv has them.
+- **record-ACTOR.csv** has each clip that the actor must record, with the lines that need it. To log new takes without `--audio`, copy its whole rows to the end of the log, and fill in `file` and `status` there. So give the log a list's columns, in the same order and with `lines` last, as example/takes.csv has them.
 - **unused-takes.csv** has every other take, and why it isn't used.
+- **new-takes.csv** and **unknown-files.csv** are only written with `--audio`, as described below.
 
-A run replaces the whole `--out` folder, so don't keep edits there. It refuses a folder that has other files in it, or a recording list in which takes were logged. It also refuses a list that has rows and belongs to nobody in the cast, such as your own copy or that of an actor who has left, until you move or delete it. If such a list has only its header, it's removed.
+A run replaces the whole `--out` folder, so don't keep edits there. It refuses a folder that has other files in it, a recording list in which takes were logged, or a new-takes.csv in which a status was changed. It also refuses a list that has rows and belongs to nobody in the cast, such as your own copy or that of an actor who has left, until you move or delete it. If such a list has only its header, it's removed.
 
-It exits with 0 once the reports are saved, with 1 for mistakes in a sheet, which it lists by row, with 2 for a wrong option, an input that it can't read or a folder that it refuses, and with 3 if saving fails. If the reports were saved but the summary can't be printed, it exits with 101, or with 141 for a closed pipe.
+It exits with 0 once the reports are saved, with 1 for mistakes in a sheet, which it lists by row, with 2 for a wrong option, an input or an audio folder that it can't read or a folder that it refuses, and with 3 if saving fails. If the reports were saved but the summary can't be printed, it exits with 101, or with 141 for a closed pipe.
+
+## A round with the studio
+Add `--audio DIR`, the folder that the log's paths start from, and the command names each recording and picks up what arrives. The example has no recordings, so this makes stand-ins for its logged takes:
+
+    mkdir -p tmp/audio/en tmp/audio/es
+    cp example/takes.csv tmp/takes.csv
+    for file in $(sed 1d tmp/takes.csv | cut -d, -f1); do echo RIFF > tmp/audio/$file; done
+    tmp/main --script example/script.csv --takes tmp/takes.csv --cast example/cast.csv \
+      --lists example/lists.csv --audio tmp/audio --out tmp/plan
+
+1. **Send a list.** Each row of record-ann-lee.csv now ends in `save as` and `why`. The studio saves the take under that name, and counts the last number upward for more takes. The code in it comes from the clip's language, character, delivery and words, so it stays right if the script changes meanwhile.
+
+       ,,Owl,en,,I see two cows.,count,ann-lee-6cf86dfd3b319f7f-1.wav,new
+
+2. **Get the files.** Put them anywhere in the audio folder, such as tmp/audio/monday, and run the command again. They go into the map as unreviewed takes, their clips leave the list, and the summary ends with `Audio: 3 found, 0 missing, 0 unknown`.
+3. **Review them.** new-takes.csv lists what was found. Listen to each file, set its status to approved or rejected, and paste the rows at the end of the log. Then delete new-takes.csv, since a run won't replace it once a status has changed. Only the log's statuses count, so the map has a take that you've rejected until you log it and run again.
+4. **Send a retake.** Run the command again. If you rejected "I see two cows.", it's back on Ann's list under the next number. Another copy of the rejected file is never picked up, whatever folder it's in.
+
+       ,,Owl,en,,I see two cows.,count,ann-lee-6cf86dfd3b319f7f-2.wav,rejected
+
+- **A found take** is an unlogged file that isn't empty, whose name ends in `CODE-N.wav`, in any case, for a clip that the script needs. If the log has that code and number, the log alone speaks for it. Found takes count as logged last, by number and then path.
+- **A missing take** is a logged one whose file is absent or empty. The next best is chosen, or else the clip is listed. Unless it's rejected or no line needs it, its reason in unused-takes.csv is "file is missing", and so is its clip's `why`.
+- **unknown-files.csv** has every other unlogged .wav file, such as one with a mistyped name, or for a line that has since been reworded.
+
+Files and folders whose names open with a dot are passed over, and a link is only followed to a file in the folder. A logged path that's absolute or leads out of the folder is a mistake. A folder of 100,000 files adds about a second.
 
 ## What's proved and what's tested
 **The reports' rows** are proved to keep these rules, whatever lines, takes and cast were read. They're stated in src/rules.stet, and the reports that a run saves are made from those rows.
-- The map plays only a logged take that isn't rejected. It has the line's character, language and delivery, and its text reads as the same words in that language.
+- The map plays only a logged or found take that isn't rejected or missing. It has the line's character, language and delivery, and its text reads as the same words in that language.
 - That take's text and the line's have the same pronunciations written in their marks, in the same order. So `[a|name]` never stands in for `[a|sound]`.
 - Of the takes that fit, the map has the last approved one, or else the last unreviewed one.
 - Each line, and each filling of a template, is in the map if it has a usable take. Otherwise its clip is on the list of the actor who is cast for it.
 - A list has only its actor's clips that a line needs and that have no usable take. No two rows read as the same clip, on one list or on two.
 - Each take's file is either in the map or among the unused takes, and never both.
 
-It's also proved that each sheet's parser is given all of the file that was read, that a status is only known by its own name, that no two takes have exactly the same file name, and that the plan gives each unused take the right reason.
+It's also proved that each sheet's parser is given all of the file that was read, that a status is only known by its own name, that no two logged takes have exactly the same file name, and that the plan gives each unused take the right reason.
+
+**With `--audio`,** these are proved too, of the files that were listed in the folder:
+- Each file in the map was listed as one that isn't empty, under that path or one that the log takes for the same.
+- The log's takes keep their files, statuses, words and order, and found takes come after them. A found take is unreviewed, has the words of a line whose code is in its name, and has a code and number that no row of the log has.
+- Each `save as` is written from its clip's code, and a number that neither the folder nor the log has with that code.
+- No two of a script's clips have the same code. That's checked on every run, which stops if they do.
 
 **The script's size** is proved too: the reports are never made from more than 1,000,000 lines, and a template has as many fillings as were counted.
 
-**The folder** is proved to be replaced only if it's missing, or each thing that the disk listed in it was found to be a plain file that's a .DS_Store or has a report's name. A recording list counts only if it was read and no row has a file or a status, or if it had gone by then. One that has rows counts only if a new report has the same name. Nothing else in the program changes a file.
+**The folder** is proved to be replaced only if it's missing, or each thing that the disk listed in it was found to be a plain file that's a .DS_Store or has a report's name. A recording list counts only if it was read and no row has a file or a status, or if it had gone by then, and new-takes.csv likewise only if every status is unreviewed. A list that has rows counts only if a new report has the same name. Nothing else in the program changes a file, so no recording is changed.
 
 **The proofs stop at these jobs, which are only tested:**
 - Reading the sheets, which includes that no row is skipped, which file is which sheet, which cell is in which column and who is cast as whom, and expanding templates.
 - Refusing just the rows that would pass the limit, and doing so before they're expanded.
 - Working out a text's words: which punctuation and capitals are ignored, and which letters a mark is on. That a Turkish `[I|name]` isn't `[i|name]` is part of this.
-- A list's order and its `lines` cell, and the summary.
+- Listing the audio folder, which includes which files are empty, comparing paths, and refusing one that leads out.
+- Working out a code, writing a name and reading one back. Across runs, two clips could only share a code by a clash in 64 bits of SHA-256, which isn't checked.
+- That every take that should be found is found, and in order, that a take whose file is there isn't called missing, and that a name has the very next number.
+- A list's order and its `lines` and `why` cells, the rows of new-takes.csv and unknown-files.csv, and the summary.
 - Writing the rows as CSV under the right file names, and knowing a report again by its name and header. That includes whose list it is, and whether it has rows.
 - Refusing an input that's in `--out`, saving all of the reports or none, and sparing a list that another run has just saved.
 
-The tests compare all of the reports and the summary with a simple model, on generated scripts that have templates and two languages. They run the command through simulated kills, power cuts, disk faults and a second run at the same time. Scripts run the built program on the example, where they log its lists as described above, on links, on a log of 100,000 takes, and on scripts at and over the limit.
+The tests compare all of the reports and the summary with a simple model, on generated scripts that have templates and two languages, with and without an audio folder. They run the command through simulated kills, power cuts, disk faults and a second run at the same time. Scripts run the built program on the example, where they log its lists and go through a round as described above, on links, on a log of 100,000 takes, on a folder of 100,000 files, and on scripts at and over the limit.
 
-Nothing protects a file that's put in `--out`, or edited there, while a run is saving.
+Nothing protects a file that's put in `--out`, or edited there, while a run is saving. And the map only knows the audio folder as it was during the run, so a file that was still being copied counts as there.
