@@ -65,7 +65,7 @@ Add `--audio DIR`, the folder that the log's paths start from, and the command n
 
 2. **Get the files.** Put them anywhere in the audio folder, such as tmp/audio/monday, and run the command again. They go into the map as unreviewed takes, their clips leave the list, and the summary ends with `Audio: 3 found, 0 missing, 0 unknown`.
 3. **Review them.** new-takes.csv lists what was found. Listen to each file, set its status to approved or rejected, and paste the rows at the end of the log. Then delete new-takes.csv, since a run won't replace it once a status has changed. Only the log's statuses count, so the map has a take that you've rejected until you log it and run again.
-4. **Send a retake.** Run the command again. If you rejected "I see two cows.", it's back on Ann's list under the next number. Another copy of the rejected file is never picked up, whatever folder it's in.
+4. **Send a retake.** Run the command again. If you rejected "I see two cows.", it's back on Ann's list under the next number. A copy of the rejected file that has the same code and number is never picked up, whatever folder it's in.
 
        ,,Owl,en,,I see two cows.,count,ann-lee-6cf86dfd3b319f7f-2.wav,rejected
 
@@ -84,7 +84,7 @@ Files and folders whose names open with a dot are passed over, and a link is onl
 - A list has only its actor's clips that a line needs and that have no usable take. No two rows read as the same clip, on one list or on two.
 - Each take's file is either in the map or among the unused takes, and never both.
 
-It's also proved that each sheet's parser is given all of the file that was read, that a status is only known by its own name, that no two logged takes have exactly the same file name, and that the plan gives each unused take the right reason.
+It's also proved that each sheet's parser is given all of the file that was read, that a status is only known by its own name, that no two logged takes have exactly the same file name, that none is missing without `--audio`, and that the plan gives each unused take the right reason.
 
 **With `--audio`,** these are proved too, of the files that were listed in the folder:
 - Each file in the map was listed as one that isn't empty, under that path or one that the log takes for the same.

@@ -11,6 +11,11 @@ pub fn read(text: Str, has_audio_folder: Bool = false) -> List<Take> {
     every logged in result { logged.wording.reads_as(logged.clip) }
   }
 
+  // The log alone never makes a take missing.
+  claim if succeeds {
+    every logged in result { not logged.is_missing }
+  }
+
   // No file is in two takes. That other spellings of its path count too is only tested.
   claim if succeeds { result.all_distinct(logged => logged.file) }
 
