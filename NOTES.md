@@ -1,8 +1,8 @@
 # Notes
 
 ## Open questions
-- **Should `--audio` follow a link to a folder, or out of DIR?** It only follows a link to a file in DIR. A take that's logged through any other link is called missing, and its clip is listed again.
-- **Should a logged `CODE-1.mp3` speak for `CODE-1.wav`?** Only a name that ends in .wav has a code and number. So rejecting a converted copy doesn't reject the .wav, which is still found until it's logged too.
+- **Should `--flat` stop when two takes in the map have one name,** as the example's en/001.wav and es/001.wav do? It does, and asks for one to be renamed, since the app would play one file for both and break rule 1.
+- **Does the app's build copy only the recordings that the map uses?** A flat map doesn't say which folder a name is from, so I assume that it may copy others. So `--flat` also stops if a name in the map is that of a rejected take, an unused take of another clip, or an empty file. It doesn't stop for an unlogged file that has sound, since nothing says that it's wrong.
 
 ## Rules that must always hold
 1. A child never hears the wrong clip: a reused take has the line's spoken words, character, language and delivery.
@@ -18,6 +18,7 @@
 11. Rules 1 to 3 hold of found takes too, even if the script changes while the studio is recording.
 12. With `--audio`, the map never names a missing or empty file, and no audio file is ever changed.
 13. A run never replaces a new-takes.csv in which a status was changed.
+14. `--flat` never changes which take is chosen, or what an actor is asked to record.
 
 ## Other rules
 - The delivery must match, and a blank one matches only a blank one.
@@ -47,9 +48,17 @@
 
 With `--audio`:
 - The folder is read after the sheets. A logged path is absolute if it opens with either slash, or with a drive as in `C:\`. One that leaves the folder and comes back is a mistake too, even in a rejected row.
+- A link is only followed to a file in DIR. A take that's logged through any other link is missing, and its clip is listed again.
 - A take is missing if its path leads to a folder, or has a name that opens with a dot.
 - If several files have one path as the log compares them, such as A.wav and a.wav, the one that's spelled as in the log decides whether the take is missing. Failing that, it's missing if any of them is empty. If they aren't logged, only the first can be found, and the others are unknown.
+- A name has a code and number if it ends in `CODE-N`, a dot and any extension of ASCII letters and digits, in any case. So a logged CODE-1.mp3 speaks for an unlogged CODE-1.wav, and CODE-3.ogg uses up its number. Only .wav files are found or unknown, and two rows of the log are two takes.
 - A take's number may be of any length, and 01 is 1. An empty file, a link or a folder uses up the number in its name, and a name that opens with a dot doesn't.
 - A file whose path isn't UTF-8 can't be named in the map, so it's unknown and never found.
 - Paths are sorted by their bytes. new-takes.csv and unknown-files.csv are written even if they have no rows, and a run without `--audio` removes them.
 - A line break in a language's or a character's name is hashed as a capital N, or else two clips could be joined into the same text. A script in which two clips still have the same code is a mistake.
+
+With `--flat`:
+- The map's `file` cell has only what follows the path's last slash or backslash, in the same spelling.
+- Names are compared as the log compares paths, so en/A.wav and es/a.wav have one name. A take in the map may share its name with a spare take of its own clip, or with one whose file `--audio` shows to be absent.
+- A take in the map whose path doesn't end in a name, such as `a.wav/` or `a.wav/.`, is a mistake.
+- Names are checked after the sheets and the audio folder. All of their mistakes are listed by path, the run exits with 1, and nothing is written.
