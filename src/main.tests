@@ -585,6 +585,64 @@ test "a retake is named after every number that the folder has, even an empty fi
   })
 }
 
+const hello_and_goodbye = script_header + "hi,Owl,en,,Hello!\nbye,Owl,en,,Goodbye!"
+
+test "a name with any extension uses up its number, in the log or the folder" with scenarios {
+  with_tool(() => {
+    write_file("script", hello_and_goodbye)
+    write_file("takes", log_header + "small/ann-d42bac21880122d4-1.mp3,rejected,Owl,en,,Hello!")
+    deliver([
+      "small/ann-d42bac21880122d4-1.mp3",
+      "ann-d42bac21880122d4-1.wav",
+      "ann-a323e483f61b1691-3.ogg",
+    ])
+    expect run_command(with_audio) == CommandResult {
+      stdout: "2 clips needed: 0 reused, 2 to record\n  Ann: 2\n1 take unused\n"
+        + "Audio: 0 found, 0 missing, 1 unknown\n",
+    }
+
+    expect saved_rows("record-ann.csv").map(row => row[7])
+      == ["ann-d42bac21880122d4-2.wav", "ann-a323e483f61b1691-4.wav"]
+  })
+}
+
+test "a logged take with any extension speaks for its unlogged .wav" with scenarios {
+  with_tool(() => {
+    write_file("script", hello_and_goodbye)
+    write_file(
+      "takes",
+      log_header + """
+        ann-d42bac21880122d4-1.M4A,approved,Owl,en,,Hello!
+        ann-a323e483f61b1691-1.flac,rejected,Owl,en,,Goodbye!
+        """,
+    )
+    deliver([
+      "ann-d42bac21880122d4-1.M4A",
+      "ann-d42bac21880122d4-1.wav",
+      "ann-a323e483f61b1691-1.wav",
+      "ann-a323e483f61b1691-2.wav",
+    ])
+    expect run_command(with_audio) == CommandResult {
+      stdout: "2 clips needed: 2 reused, 0 to record\n  Ann: 0\n1 take unused\n"
+        + "Audio: 1 found, 0 missing, 2 unknown\n",
+    }
+
+    expect saved_rows("audio-map.csv").map(row => row[2])
+      == ["ann-d42bac21880122d4-1.M4A", "ann-a323e483f61b1691-2.wav"]
+  })
+}
+
+test "two rows of the log are two takes, even with one code and number" with scenarios {
+  (wav, mp3) = ("ann-d42bac21880122d4-1.wav", "ann-d42bac21880122d4-1.mp3")
+  with_tool(() => {
+    write_file("takes", log_header + "{wav},approved,Owl,en,,Hello\n{mp3},rejected,Owl,en,,Hello")
+    deliver([wav, mp3])
+    expect run_command(with_audio).exit_code == 0
+    expect saved_rows("audio-map.csv").map(row => row[2]) == [wav]
+    expect saved_rows("unused-takes.csv").map(row => row[0]) == [mp3]
+  })
+}
+
 test "a list says why each clip is on it, and a missing file outranks a rejection" with scenarios {
   (first, second) = each(("approved", "rejected"), ("rejected", "unreviewed"))
   with_tool(() => {

@@ -166,6 +166,11 @@ table Number | written: Str | value: Int {
   ten        | "10"         | 10
 }
 
+table Format | extension: Str {
+  wav        | "wav"
+  mp3        | "Mp3"
+}
+
 // A take starts from a clip that's needed, so that most takes fit a line or only just miss it. If
 // it has a number, its file is named for that clip, even if the log gives it other words.
 data Recording {
@@ -174,13 +179,22 @@ data Recording {
   verdict: Verdict,
   number: Number? = none,
   state: FileState = :present,
+  format: Format = :wav,
 }
 
 type Change = nothing | voice(Voice) | phrase(Phrase) | both(Said)
 
 // A file that the studio has sent, and that isn't logged.
-data Arrival { source: u8, change: Change, number: Number, place: Place, is_empty: Bool }
-data Unlogged { file: Text, tag: Tag, is_empty: Bool, is_hidden: Bool }
+data Arrival {
+  source: u8,
+  change: Change,
+  number: Number,
+  place: Place,
+  is_empty: Bool,
+  format: Format,
+}
+
+data Unlogged { file: Text, tag: Tag, is_empty: Bool, is_hidden: Bool, format: Format }
 
 table Place  | start: Str      | is_hidden: Bool {
   top        | "ann"           | false
@@ -225,7 +239,7 @@ fn Model.log(self) -> List<Logged> {
     named_for = @said(recording.source, :nothing)
     ending = recording.number.map(number => "-{named_for.code()}-{number.written}") else ""
     log.push(Logged {
-      file: "{at}{ending}.wav",
+      file: "{at}{ending}.{recording.format.extension}",
       verdict: recording.verdict,
       said: @said(recording.source, recording.change),
       tag: recording.number.map(number => Tag { said: named_for, number: number.value }),
@@ -240,12 +254,14 @@ fn Model.unlogged(self) -> List<Unlogged> {
   var unlogged = List<Unlogged>()
   for at, arrival in @arrivals {
     said = @said(arrival.source, arrival.change)
-    file = "{arrival.place.start}{at}-{said.code()}-{arrival.number.written}.wav"
+    ending = "{said.code()}-{arrival.number.written}.{arrival.format.extension}"
+    file = "{arrival.place.start}{at}-{ending}"
     unlogged.push(Unlogged {
       file: if arrival.place is :capitals { file.upper_ascii() } else { file },
       tag: Tag { said, number: arrival.number.value },
       is_empty: arrival.is_empty,
       is_hidden: arrival.place.is_hidden,
+      format: arrival.format,
     })
   }
 
@@ -271,10 +287,12 @@ fn Model.seen(self) -> List<Unlogged> {
   @unlogged().filter(sent => @has_audio and not sent.is_hidden)
 }
 
+fn Model.seen_wavs(self) -> List<Unlogged> { @seen().filter(sent => sent.format is :wav) }
+
 fn Model.found(self) -> List<Logged> {
   needed = @needed()
   tags = @log().filter_map(logged => logged.tag)
-  @seen().sorted_by(sent => (sent.tag.number, sent.file[..])).filter_map(sent => {
+  @seen_wavs().sorted_by(sent => (sent.tag.number, sent.file[..])).filter_map(sent => {
     clip = sent.tag.said.clip()
     need = try needed.first_where(other => other.said.clip() == clip)
     is_logged = tags.any(tag => tag.said.clip() == clip and tag.number == sent.tag.number)
@@ -297,7 +315,11 @@ pub fn Model.new_rows(self) -> List<List<Text>> {
 
 pub fn Model.unknown_rows(self) -> List<List<Text>> {
   found = @found().map(new => new.file)
-  @seen().map(sent => sent.file).filter(file => not found.has(file)).sorted().map(file => [file])
+  @seen_wavs()
+    .map(sent => sent.file)
+    .filter(file => not found.has(file))
+    .sorted()
+    .map(file => [file])
 }
 
 fn Model.lines_cell(self, said: Said) -> Text {

@@ -28,7 +28,8 @@ pub fn Pickup.of(cues: [Cue], log: [Take], entries: [Entry]) -> Pickup {
     invariant every pair in numbered { is_found(pair.1, cues, log, entries) }
 
     key = key_of(entry)
-    if entry.kind is :folder or logged_keys.has(key) { continue }
+    is_wav = entry.path.lower_ascii().ends_with(".wav")
+    if entry.kind is :folder or not is_wav or logged_keys.has(key) { continue }
 
     // Only one of A.wav and a.wav is found, since the log couldn't hold both.
     if entry.kind is :playable
@@ -43,7 +44,7 @@ pub fn Pickup.of(cues: [Cue], log: [Take], entries: [Entry]) -> Pickup {
           Take { file: entry.path, status: :unreviewed, wording: cue.wording, clip: cue.clip },
         )
       )
-    } else if entry.path.lower_ascii().ends_with(".wav") {
+    } else {
       unknown.push(entry.path)
     }
   }

@@ -50,7 +50,12 @@ test "found takes follow the log, by number and then by path" {
 }
 
 test "the log alone speaks for a code and number that it has" {
-  file = each("bo-{hello}-1.wav", "old\\{hello.upper_ascii()}-001.WAV", "{hello}-1.wav/.")
+  file = each(
+    "bo-{hello}-1.wav",
+    "old\\{hello.upper_ascii()}-001.WAV",
+    "{hello}-1.wav/.",
+    "{hello}-1.Mp3",
+  )
   row = "{file},{each("rejected", "approved")},Owl,en,,{each("Hello", "Bye")}"
   picked = pick_up(row, ["new/ann-{hello}-1.wav", "new/ann-{hello}-2.wav"])
   expect picked.found.map(found => found.file) == ["new/ann-{hello}-2.wav"]
@@ -63,8 +68,8 @@ test "of two files that the log couldn't tell apart, one is found" {
   expect picked.unknown == ["ann-{hello}-1.wav"]
 }
 
-test "only a .wav file that isn't logged is unknown" {
+test "only a .wav file that isn't logged is found or unknown" {
   picked = pick_up("A.wav,rejected,Owl,en,,Hi", ["a.wav", "b.WAV", "c.txt", "{hello}-1.mp3"])
-  expect picked.unknown == ["b.WAV"]
+  expect picked.found.is_empty() and picked.unknown == ["b.WAV"]
   expect Pickup.of([], [], [Entry { path: "a.wav", kind: :folder }]).unknown.is_empty()
 }

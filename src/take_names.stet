@@ -28,16 +28,23 @@ pub fn code_of(clip: Clip) -> Text {
 // They're in lower case, so none has an N of its own.
 fn on_one_line(name: Str) -> Text { name.replace("\n", "N") }
 
-// Returns none unless the path ends in CODE-N.wav, in any case.
+// Returns none unless the path ends in CODE-N, a dot and an extension, in any case.
 pub fn Tag.of(path: Str) -> Tag? {
   lower = path.lower_ascii()
-  (start, digits) = (try lower.strip_suffix(".wav")).cut_last('-')
+  (stem, extension) = lower.cut_last('.')
+  if not is_extension(try extension) { return none }
+
+  (start, digits) = stem.cut_last('-')
   code = start.last_bytes(code_digits)
   if code.size != code_digits or not code.bytes.all(byte => byte is '0'..='9' | 'a'..='f') {
     return none
   }
 
   Tag { code, number: try Nat.parse_decimal(try digits, system.no_limit) }
+}
+
+fn is_extension(text: Str) -> Bool {
+  not text.is_empty() and text.bytes.all(byte => byte.is_letter() or byte.is_digit())
 }
 
 pub fn Tag.file_name(self, actor: Str) -> Text { "{cast.slug(actor)}-{@code}-{@number}.wav" }

@@ -52,6 +52,9 @@ test "a tag is read from the end of a path" {
     "day-2/ANN-E3B7E73F5933819A-12.WAV",
     "e3b7e73f5933819a-12.wav",
     "éfacee3b7e73f5933819a-0012.wav",
+    "e3b7e73f5933819a-12.mp3",
+    "v1.2/ann.lee-e3b7e73f5933819a-12.M4A",
+    "e3b7e73f5933819a-12.3",
   )
   expect Tag.of(path) == Tag { code: "e3b7e73f5933819a", number: Nat.from_u64(12) }
 }
@@ -62,7 +65,13 @@ test "any other ending has no tag" {
     "e3b7e73f5933819a-.wav",
     "e3b7e73f5933819a-+1.wav",
     "e3b7e73f5933819a-1 copy.wav",
-    "e3b7e73f5933819a-1.mp3",
+    "e3b7e73f5933819a-1",
+    "e3b7e73f5933819a-1.",
+    "e3b7e73f5933819a-1.wav.bak",
+    "e3b7e73f5933819a-1.2.wav",
+    "e3b7e73f5933819a-1.wav~",
+    "e3b7e73f5933819a-1.wáv",
+    "e3b7e73f5933819a-1.wav/a",
     "e3b7e73f5933819a-1.wav/a.wav",
     "3b7e73f5933819a-1.wav",
     "é3b7e73f5933819a-1.wav",
