@@ -1,4 +1,5 @@
-// still-to-record --script FILE --takes FILE --cast FILE [--lists FILE] [--audio DIR] --out DIR
+// still-to-record --script FILE --takes FILE --cast FILE [--lists FILE] [--audio DIR] [--flat]
+//   --out DIR
 import cli
 import error
 import io
@@ -6,6 +7,7 @@ import printf
 import ./audio_folder
 import ./cast { Cast }
 import ./clips { Cue, Take }
+import ./flat_map
 import ./matching
 import ./output
 import ./pickup { Pickup }
@@ -13,7 +15,7 @@ import ./reports
 import ./rules
 import ./script
 import ./sheets
-import ./tables { Tables }
+import ./tables { Rows, Tables }
 import ./take_log
 import ./word_lists { WordLists }
 
@@ -26,6 +28,7 @@ data Options {
   cast: cli.File,    // CSV of character, language, actor
   lists: cli.File?,  // CSV of list, language, item, text, for templates
   audio: cli.File?,  // the folder that the log's paths start from, to look for the takes in
+  flat: Bool,        // leave the folders out of the map, so that it has only each file's name
   out: cli.File,     // the folder for the reports, which replace an earlier run's
 }
 
@@ -103,6 +106,14 @@ fn pick_up(audio: cli.File, script_file: cli.File, cues: [Cue], log: [Take]) -> 
   }
 }
 
+fn flatten(take map: Rows, takes: [Take], pickup: Pickup?) -> Rows {
+  flat_map.check_names(map, takes, pickup?.unplayable else []) catch unclear {
+    fail Failure.bad_sheet(unclear.problems.map(problem => "--flat: {problem}"))
+  }
+
+  flat_map.without_folders(map)
+}
+
 fn save(out: cli.File, files: [reports.Report]) {
   output.save(out.path(), files) catch e {
     fail match e {
@@ -139,11 +150,14 @@ fn run(options: Options) {
 
   takes = if pickup is some(picked) { picked.takes[..] } else { log[..] }
 
-  tables = Tables.of(matching.plan(cues, takes), voices.actors(), pickup)
+  var tables = Tables.of(matching.plan(cues, takes), voices.actors(), pickup)
   proof rules.tables_keep_them(tables, cues, takes, voices)
   proof if pickup is some(picked) { rules.names_are_new(tables, cues, log, picked) }
+  summary = reports.summary(tables)
+  if options.flat { tables.audio_map = flatten(tables.audio_map, takes, pickup) }
+
   save(out, reports.render(tables))
-  for line in reports.summary(tables).lines() { Console.print(printf.replace_control_chars(line)) }
+  for line in summary.lines() { Console.print(printf.replace_control_chars(line)) }
 }
 
 fn complain(exit_code: u8, messages: [Text]) -> u8 {

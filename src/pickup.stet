@@ -6,10 +6,11 @@ import ./take_log { file_key }
 import ./take_names { Tag, code_of }
 
 pub type Pickup {
-  pub readonly takes: List<Take>,    // The log's, with the missing ones marked, and then the found.
-  pub readonly found: List<Take>,    // These are by number, and then by path.
-  pub readonly unknown: List<Text>,  // The other .wav files that aren't logged.
-  highest: Map<Text, Nat>,           // Each code's highest number in the folder or the log.
+  pub readonly takes: List<Take>,       // The log's, marked if missing, and then the found.
+  pub readonly found: List<Take>,       // These are by number, and then by path.
+  pub readonly unknown: List<Text>,     // The other .wav files that aren't logged.
+  pub readonly unplayable: List<Text>,  // The empty files and the like, logged or not.
+  highest: Map<Text, Nat>,              // Each code's highest number in the folder or the log.
 }
 
 // Two different clips have the same code, so a file's name couldn't say which of them it holds.
@@ -52,7 +53,8 @@ pub fn Pickup.of(cues: [Cue], log: [Take], entries: [Entry]) -> Pickup {
   numbered.sort_with((a, b) => a.0.compare(b.0) < 0)
   found = numbered.map(pair => pair.1)
   highest = highest_numbers(logged_tags.keys() + tags_in_folder(entries))
-  Pickup { takes: mark_missing(log, entries) + found, found, unknown, highest }
+  unplayable = entries.filter(entry => entry.kind is :unplayable).map(entry => entry.path)
+  Pickup { takes: mark_missing(log, entries) + found, found, unknown, unplayable, highest }
 }
 
 // What the clip's next take is to be saved as.

@@ -1,0 +1,43 @@
+import ./take_log
+
+expect name_of("en/day 1/Hello.wav") == "Hello.wav"
+expect name_of(`Day2\Bye.MP3`) == "Bye.MP3"
+expect name_of("go.wav") == "go.wav"
+
+test "a name is all that follows the last slash or backslash" (folders: Text, text: Text) {
+  name = text.replace("/", "").replace("\\", "")
+  expect name_of(name) == name
+  expect name_of("{folders}/{name}") == name
+  expect name_of("{folders}\\{name}") == name
+}
+
+// Checks a log of which only the first take is in the map.
+fn check(played: Str, other_rows: Str = "") {
+  header = "file,status,character,language,delivery,text"
+  takes = take_log.read("{header}\n{played},approved,Owl,en,,[a|name]\n{other_rows}")
+  check_names([["a", "", played]], takes, [])
+}
+
+test "a name in the map can't be that of a rejected take or another clip, however it's spelled" {
+  other = each("é.wav", "old/é.wav", `old\É.WAV`, "old/e\u{301}.wav")
+  cells = each(
+    "rejected,Owl,en,,[a|name]",
+    "approved,Owl,en,,[a|sound]",
+    "approved,Owl,es,,[a|name]",
+    "approved,Fox,en,,[a|name]",
+    "unreviewed,Owl,en,slow,[a|name]",
+  )
+  expect check("en/é.wav", "{other},{cells}") fails UnclearNames { problems: [_] }
+}
+
+test "a name may be shared with a spare take, or between takes that aren't in the map" {
+  check("en/a.wav", "copy/a.wav,unreviewed,Owl,en,,[A|name]!")
+  check("en/a.wav", "en/b.wav,rejected,Owl,en,,Hi\nes/b.wav,approved,Owl,es,,Hola")
+  check("en/a.wav", "es/a.mp3,rejected,Owl,en,,Hi\na.wav/b.wav,approved,Owl,es,,Hola")
+}
+
+test "a path in the map has to end in a name" {
+  path = each("a.wav/", `a.wav\`, "a.wav/.", "a.wav/b/..")
+  expect check(path) fails UnclearNames { problems: [_] }
+  check("b.wav", "{path},rejected,Owl,en,,Hi")
+}
