@@ -834,7 +834,16 @@ fn compare_with(expected: Model) {
   write_file("lists", model.lists_sheet)
   for (path, contents) in expected.audio_files() { write_file("audio/{path}", contents) }
   options = if expected.has_audio { with_audio } else { command }
-  expect run_command("{options} --lists lists") == CommandResult { stdout: expected.summary() }
+  flag = if expected.is_flat { " --flat" } else { "" }
+  finished = run_command("{options} --lists lists{flag}")
+  if expected.could_play_wrong_file() {
+    expect finished.exit_code == 1 and finished.stdout == ""
+    expect finished.stderr.ends_with("have the same name, so rename one\n")
+    expect read_file("plan/audio-map.csv") is none
+    return
+  }
+
+  expect finished == CommandResult { stdout: expected.summary() }
   expect saved_rows("audio-map.csv") == expected.map_rows()
   expect saved_rows("unused-takes.csv") == expected.unused_rows()
   for actor in model.actors {
@@ -850,11 +859,15 @@ fn compare_with(expected: Model) {
 }
 
 test "the reports and the summary match a simple model" (expected: Model) with scenarios {
-  with_tool(() => compare_with(Model { ..expected, has_audio: false }))
+  with_tool(() => compare_with(Model { ..expected, has_audio: false, is_flat: false }))
 }
 
 test "they match it with an audio folder" (expected: Model) with scenarios {
-  with_tool(() => compare_with(Model { ..expected, has_audio: true }))
+  with_tool(() => compare_with(Model { ..expected, has_audio: true, is_flat: false }))
+}
+
+test "they match it with --flat" (expected: Model) with scenarios {
+  with_tool(() => compare_with(Model { ..expected, is_flat: true }))
 }
 
 test "they match it for a script that has every kind of line in every voice" with scenarios {

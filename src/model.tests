@@ -180,7 +180,11 @@ data Recording {
   number: Number? = none,
   state: FileState = :present,
   format: Format = :wav,
+  filing: Filing = :at_top,
 }
+
+// In a folder of its own, a file's name may start as the first take's does.
+type Filing = at_top | in_folder | like_first
 
 type Change = nothing | voice(Voice) | phrase(Phrase) | both(Said)
 
@@ -209,6 +213,7 @@ pub data Model {
   recordings: List<Recording>,
   arrivals: List<Arrival> = [],
   has_audio: Bool = false,
+  is_flat: Bool = false,
 }
 
 fn Model.needed(self) -> List<Needed> {
@@ -238,8 +243,14 @@ fn Model.log(self) -> List<Logged> {
   for at, recording in @recordings {
     named_for = @said(recording.source, :nothing)
     ending = recording.number.map(number => "-{named_for.code()}-{number.written}") else ""
+    start = match recording.filing {
+      :at_top => "{at}"
+      :in_folder => "en/day {at}/{at}"
+      :like_first => "day {at}/0"
+    }
+
     log.push(Logged {
-      file: "{at}{ending}.{recording.format.extension}",
+      file: "{start}{ending}.{recording.format.extension}",
       verdict: recording.verdict,
       said: @said(recording.source, recording.change),
       tag: recording.number.map(number => Tag { said: named_for, number: number.value }),
@@ -370,7 +381,22 @@ pub fn Model.map_rows(self) -> List<List<Text>> {
   log = @takes()
   @needed().filter_map(need => {
     logged = try chosen(log, need.said)
-    row([need.line, need.items, logged.file, logged.verdict.name], need.said)
+    file = if @is_flat { logged.name() } else { logged.file }
+    row([need.line, need.items, file, logged.verdict.name], need.said)
+  })
+}
+
+fn Logged.name(self) -> Text { @file.split('/').last() else panic("a split has a part") }
+
+// Whether a line could get a bad recording, once the files are all copied into one folder. Each
+// arrival has a name of its own.
+pub fn Model.could_play_wrong_file(self) -> Bool {
+  log = @takes()
+  @is_flat and @needed().any(need => {
+    played = chosen(log, need.said) else return false
+    log
+      .filter(other => other.name() == played.name() and other.state is not :absent)
+      .any(other => chosen([other], need.said) is none)
   })
 }
 

@@ -6,7 +6,7 @@ here=$(dirname "$0")
 cp "$here"/../example/*.csv .
 
 run() {
-  "$PROGRAM" --script script.csv --takes takes.csv --cast cast.csv --lists lists.csv --out plan
+  "$PROGRAM" --script script.csv --takes takes.csv --cast cast.csv --lists lists.csv --out plan "$@"
 }
 
 run > summary
@@ -19,3 +19,10 @@ awk 'FNR > 1 { sub(/^[^,]*,[^,]*/, "new-" NR ".wav,approved"); print }' \
   plan/record-*.csv >> takes.csv
 run > summary
 grep -qx '14 clips needed: 14 reused, 0 to record' summary
+
+# As README.md says: --flat needs one of the example's two 001.wav files to be renamed.
+if run --flat 2> errors; then exit 1; fi
+grep -q '"en/001.wav" and "es/001.wav" have the same name' errors
+sed 's|^es/|es/es-|' "$here/../example/takes.csv" > takes.csv
+run --flat > summary
+sed 's|,en/|,|; s|,es/|,es-|' "$here/expected/audio-map.csv" | diff - plan/audio-map.csv

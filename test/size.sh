@@ -34,7 +34,7 @@ END
 mkdir -p audio/retakes
 run_with_audio() {
   "$PROGRAM" --script script.csv --takes takes.csv --cast cast.csv --lists lists.csv --out plan \
-    --audio audio > summary
+    --audio audio "$@" > summary
 }
 
 awk -F, '$2 == "approved" { file = "audio/" $1; print "RIFF" > file; close(file) }' takes.csv
@@ -48,3 +48,11 @@ diff - summary <<'END'
 50,000 takes unused
 Audio: 50,000 found, 0 missing, 0 unknown
 END
+
+# With --flat, only the map's folders go.
+mv plan whole-plan
+mv summary whole-summary
+run_with_audio --flat
+diff whole-summary summary
+diff -x audio-map.csv whole-plan plan
+sed 's|,retakes/|,|' whole-plan/audio-map.csv | diff - plan/audio-map.csv
