@@ -870,6 +870,11 @@ test "they match it with --flat" (expected: Model) with scenarios {
   with_tool(() => compare_with(Model { ..expected, is_flat: true }))
 }
 
+test "--flat is refused just when the model's app could play a wrong file" (expected: Model)
+    with scenarios {
+  with_tool(() => compare_with(Model { ..expected.with_one_name(), is_flat: true }))
+}
+
 test "they match it for a script that has every kind of line in every voice" with scenarios {
   with_tool(() => compare_with(Model { ..model.every_line(), has_audio: each(false, true) }))
 }

@@ -454,6 +454,18 @@ fn counted(count: Int, noun: Str) -> Text {
   if count == 1 { "1 {noun}" } else { "{count} {noun}s" }
 }
 
+// Generated takes seldom share a name, so this gives all of the logged ones the same.
+pub fn Model.with_one_name(self) -> Model {
+  recordings = @recordings.map(recording => Recording {
+    ..recording,
+    number: none,
+    format: :wav,
+    filing: :like_first,
+  })
+
+  Model { ..self, recordings }
+}
+
 // Has every line in every voice, and takes of just the English Owl's and the Turkish Owl's "i".
 pub fn every_line() -> Model {
   wordings: List<Wording> = [:letter_names, :letter_sounds, :counting, :plain(:retyped)]
