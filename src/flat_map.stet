@@ -7,6 +7,8 @@ import ./take_log { file_key }
 pub data UnclearNames { problems: List<Text> }
 
 pub fn without_folders(take map: Rows) -> Rows {
+  claim is_flat_copy(result, old map)
+
   for edit row in map { row[2] = name_of(row[2]) }
   map
 }
@@ -14,31 +16,59 @@ pub fn without_folders(take map: Rows) -> Rows {
 // Fails if a name in the flat map could lead the app to the wrong recording, or to none. `map` has
 // whole paths.
 pub fn check_names(map: Rows, takes: [Take], unplayable: [Text]) {
-  played_files = Set.of(map.map(row => row[2][..]))
-  var played_by_name = Map<Text, Size>(), problems = List<Text>()
-  for at, logged in takes {
-    if not played_files.has(logged.file) { continue }
+  claim if succeeds { has_clear_names(map, takes, unplayable) }
 
-    key = key_of(logged.file)
+  played_by_name = first_played_by_name(map, takes)
+  var problems = List<Text>()
+  for key, at in played_by_name {
     if key is "" | ".." {
-      problems.push("\"{logged.file}\" doesn't end in a file's name")
-    } else {
-      _ = played_by_name.get_or_insert(key, at)
+      problems.push("\"{takes[at].file}\" doesn't end in a file's name")
     }
   }
 
-  for other in takes {
+  for done, other in takes {
+    invariant not problems.is_empty() or every seen in takes[..done] {
+      key_of(seen.file) returns _
+        and if played_by_name.get(key_of(seen.file)) is some(first) {
+          is_harmless(seen, takes[first])
+        }
+    }
+
     at = played_by_name.get(key_of(other.file)) else continue
     if not other.is_missing and (other.status is :rejected or other.clip != takes[at].clip) {
       problems.push(clash(takes[at].file, other.file))
     }
   }
 
-  for file in unplayable {
+  spec were_takes_clear = problems.is_empty()
+  for done, file in unplayable {
+    invariant not problems.is_empty()
+      or (were_takes_clear and every seen in unplayable[..done] {
+        key_of(seen) returns _ and not played_by_name.has(key_of(seen))
+      })
+
     if played_by_name.get(key_of(file)) is some(at) { problems.push(clash(takes[at].file, file)) }
   }
 
   if not problems.is_empty() { fail UnclearNames { problems } }
+}
+
+// Returns the position of the first take in the map that has each name.
+fn first_played_by_name(map: Rows, takes: [Take]) -> Map<Text, Size> {
+  claim every _, at in result { at < takes.size }
+  claim every logged in takes {
+    if any row in map { row.get(2) == logged.file } {
+      key_of(logged.file) returns _ and result.has(key_of(logged.file))
+    }
+  }
+
+  played_files = Set.of(map.map(row => row[2][..]))
+  var first_played = Map<Text, Size>()
+  for at, logged in takes {
+    if played_files.has(logged.file) { _ = first_played.get_or_insert(key_of(logged.file), at) }
+  }
+
+  first_played
 }
 
 fn clash(played: Str, other: Str) -> Text {
@@ -46,9 +76,47 @@ fn clash(played: Str, other: Str) -> Text {
 }
 
 fn name_of(path: Str) -> Text {
-  (whole, name) = path.replace("\\", "/").cut_last('/')
-  name else whole
+  claim path.ends_with(result) and every byte in result.bytes { byte is not '/' | '\\' }
+  claim result == path or path[path.size - result.size - 1] is '/' | '\\'
+
+  slash = path.bytes.find_last_where(byte => byte is '/' | '\\') else return path
+  path[slash + 1..]
 }
 
 // One folder on a Mac or Windows can't hold two names that have the same key.
 fn key_of(path: Str) -> Text { file_key(name_of(path)) }
+
+// The rest of this file defines the terms that the claims use.
+
+// Whether the rows are the map's, in its order, with each path cut to its name.
+pub spec fn is_flat_copy(flat: Rows, map: Rows) -> Bool {
+  flat.size == map.size and every at, row in map {
+    flat[at].size == row.size and every column, cell in row {
+      if column == 2 { is_name_of(flat[at][column], cell) } else { flat[at][column] == cell }
+    }
+  }
+}
+
+pub spec fn is_name_of(name: Str, path: Str) -> Bool {
+  name_of(path) returns _ and name == name_of(path)
+}
+
+// Whether each take in the map shares its name only with takes that could be played in its place,
+// or that are missing, and with no unplayable file.
+pub spec fn has_clear_names(map: Rows, takes: [Take], unplayable: [Text]) -> Bool {
+  every played in takes {
+    if not played.is_missing and any row in map { row.get(2) == played.file } {
+      (every other in takes {
+        names_differ(played.file, other.file) or is_harmless(other, played)
+      }) and every file in unplayable { names_differ(played.file, file) }
+    }
+  }
+}
+
+spec fn is_harmless(namesake: Take, played: Take) -> Bool {
+  namesake.is_missing or (namesake.status is not :rejected and namesake.clip == played.clip)
+}
+
+spec fn names_differ(path: Str, other: Str) -> Bool {
+  key_of(path) returns _ and key_of(other) returns _ and key_of(path) != key_of(other)
+}

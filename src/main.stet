@@ -34,13 +34,26 @@ data Options {
 
 Options is cli.Cli { audio as "--audio DIR", out as "--out DIR" }
 
-// Whatever is saved was rendered from rows that keep the rules, for the sheets that were read.
+// Whatever is saved was rendered from the tables that were made, and only the map's paths may
+// differ.
 claim before output.save(_, files) {
+  last Tables.of(_, _, _) returned rows
+    and last reports.render(shown) returned rendered
+    and rendered == files
+    and identical(shown, Tables { ..rows, audio_map: shown.audio_map })
+    and if flatten never called {
+      shown.audio_map == rows.audio_map
+    } else {
+      flat_map.is_flat_copy(shown.audio_map, rows.audio_map)
+    }
+}
+
+// Those tables keep the rules, for the sheets that were read.
+claim before output.save(_, _) {
   last Cast.read(_) returned voices
     and last script.read(_, _, _, _) returned cues
     and last take_log.read(_, _) returned log
-    and last reports.render(rows) returned rendered
-    and rendered == files
+    and last Tables.of(_, _, _) returned rows
     and if Pickup.of never called {
       rules.are_kept(rows, cues, log, voices)
     } else {
@@ -55,10 +68,23 @@ claim before output.save(_, _) {
       and last take_log.read(_, _) returned log
       and last audio_folder.list(_) returned entries
       and last Pickup.of(_, _, _) returned pickup
-      and last reports.render(rows) returned _
+      and last Tables.of(_, _, _) returned rows
       and pickup.is_of(cues, log, entries)
       and rules.plays_only_what_is_there(rows, entries)
       and rules.offers_only_new_names(rows, cues, log, entries))
+}
+
+// With --flat, no name in the map is also that of a take or a file that mustn't be played for it.
+claim before output.save(_, _) {
+  flatten never called
+    or (last take_log.read(_, _) returned log
+      and last Tables.of(_, _, _) returned rows
+      and if Pickup.of never called {
+        flat_map.has_clear_names(rows.audio_map, log, [])
+      } else {
+        last Pickup.of(_, _, _) returned pickup
+          and flat_map.has_clear_names(rows.audio_map, pickup.takes, pickup.unplayable)
+      })
 }
 
 // The last reports never give way to ones that are made from more than 1,000,000 lines.
@@ -131,6 +157,7 @@ fn save(out: cli.File, files: [reports.Report]) {
 
 fn run(options: Options) {
   claim before output.save(_, _) { (options.audio is none) == (Pickup.of never called) }
+  claim before output.save(_, _) { options.flat == (flatten called) }
 
   out = options.out
   voices = read_sheet(options.cast, out, text => Cast.read(text))

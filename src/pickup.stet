@@ -158,6 +158,7 @@ fn key_of(entry: Entry) -> Text { file_key("./{entry.path}/") }
 pub spec fn Pickup.is_of(self, cues: [Cue], log: [Take], entries: [Entry]) -> Bool {
   @keeps_the_log(log)
     and @notices_missing_files(entries)
+    and (every entry in entries { entry.kind is not :unplayable or @unplayable.has(entry.path) })
     and @finds_only_named_takes(cues, log, entries)
     and @knows_used_numbers(log, entries)
     and have_own_codes(cues)

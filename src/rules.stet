@@ -3,6 +3,7 @@
 import ./audio_folder { Entry }
 import ./cast { Cast }
 import ./clips { Clip, Cue, Take, Wording }
+import ./flat_map
 import ./matching { Plan }
 import ./pickup { Pickup, is_there, tag_of }
 import ./tables {
@@ -51,6 +52,20 @@ pub proof fn names_are_new(made: Tables, cues: [Cue], log: [Take], pickup: Picku
   claim every entries: List<Entry> {
     if pickup.is_of(cues, log, entries) { offers_only_new_names(made, cues, log, entries) }
   }
+}
+
+// So long as its names are clear, a map still plays the right takes without its folders.
+pub proof fn flat_map_keeps_them(
+  flat: Rows,
+  made: Tables,
+  cues: [Cue],
+  takes: [Take],
+  unplayable: [Text],
+) {
+  require plays_only_the_right_take(made, cues, takes)
+  require flat_map.is_flat_copy(flat, made.audio_map)
+  require flat_map.has_clear_names(made.audio_map, takes, unplayable)
+  claim plays_the_right_take_by_name(flat, cues, takes)
 }
 
 pub spec fn are_kept(tables: Tables, cues: [Cue], takes: [Take], voices: Cast) -> Bool {
@@ -144,6 +159,23 @@ spec fn tells_unused_from_played(tables: Tables, takes: [Take]) -> Bool {
 // Rule 12. Each file in the map was seen in the audio folder, and wasn't empty.
 pub spec fn plays_only_what_is_there(tables: Tables, entries: [Entry]) -> Bool {
   every row in tables.audio_map { row.size == 8 and is_there(row[2], entries) }
+}
+
+// Rules 1 to 3, as the app sees a flat map. Whichever take of that name was copied into its folder,
+// the child hears the row's own clip, and not a rejected take.
+spec fn plays_the_right_take_by_name(flat: Rows, cues: [Cue], takes: [Take]) -> Bool {
+  every row in flat {
+    any cue in cues {
+      shows(row, 4, cue.wording)
+        and row[0] == cue.line
+        and row[1] == cue.items
+        and every copied in takes {
+          if flat_map.is_name_of(row[2], copied.file) and not copied.is_missing {
+            copied.clip == cue.clip and copied.status is not :rejected
+          }
+        }
+    }
+  }
 }
 
 // Rule 10. Each row's name has its clip's code, and a number that nothing has with that code.
