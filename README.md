@@ -48,7 +48,7 @@ A slot can be in a mark, as in `[{letter}|sound]`.
 
 A run replaces the whole `--out` folder, so don't keep edits there. It refuses a folder that has other files in it, a recording list in which takes were logged, or a new-takes.csv in which a status was changed. It also refuses a list that has rows and belongs to nobody in the cast, such as your own copy or that of an actor who has left, until you move or delete it. If such a list has only its header, it's removed.
 
-It exits with 0 once the reports are saved, with 1 for mistakes in a sheet, which it lists by row, with 2 for a wrong option, an input or an audio folder that it can't read or a folder that it refuses, and with 3 if saving fails. If the reports were saved but the summary can't be printed, it exits with 101, or with 141 for a closed pipe.
+It exits with 0 once the reports are saved, with 1 for mistakes in a sheet, which it lists by row, or for names that `--flat` refuses, with 2 for a wrong option, an input or an audio folder that it can't read or a folder that it refuses, and with 3 if saving fails. If the reports were saved but the summary can't be printed, it exits with 101, or with 141 for a closed pipe.
 
 ## A round with the studio
 Add `--audio DIR`, the folder that the log's paths start from, and the command names each recording and picks up what arrives. The example has no recordings, so this makes stand-ins for its logged takes:
@@ -70,13 +70,29 @@ Add `--audio DIR`, the folder that the log's paths start from, and the command n
        ,,Owl,en,,I see two cows.,count,ann-lee-6cf86dfd3b319f7f-2.wav,rejected
 
 - **A found take** is an unlogged file that isn't empty, whose name ends in `CODE-N.wav`, in any case, for a clip that the script needs. If the log has that code and number, the log alone speaks for it. Found takes count as logged last, by number and then path.
+- **A code and number** count under any extension of ASCII letters and digits. So a logged CODE-1.mp3 speaks for an unlogged CODE-1.wav, and with CODE-3.ogg in the log or the folder, the list offers CODE-4.wav.
 - **A missing take** is a logged one whose file is absent or empty. The next best is chosen, or else the clip is listed. Unless it's rejected or no line needs it, its reason in unused-takes.csv is "file is missing", and so is its clip's `why`.
 - **unknown-files.csv** has every other unlogged .wav file, such as one with a mistyped name, or for a line that has since been reworded.
 
 Files and folders whose names open with a dot are passed over, and a link is only followed to a file in the folder. A logged path that's absolute or leads out of the folder is a mistake. A folder of 100,000 files adds about a second.
 
+## A map without folders
+If the app keeps its recordings in one folder, add `--flat`, with or without `--audio`. The map's `file` cell then has only what follows the path's last slash or backslash, so `en/day 1/Hello.wav` becomes `Hello.wav`. Takes are still looked for by their whole paths, which the other reports keep.
+
+One folder can't hold two files of one name, even in different cases. So the run stops, and writes nothing, if a name in the map is also that of another clip's take, a rejected take or, with `--audio`, an empty file. The example has such a pair:
+
+    still-to-record: --flat: "en/001.wav" and "es/001.wav" have the same name, so rename one
+
+Rename one of the files, and change its row in the log:
+
+    sed 's|^es/|es/es-|' example/takes.csv > tmp/renamed.csv
+    tmp/main --script example/script.csv --takes tmp/renamed.csv --cast example/cast.csv \
+      --lists example/lists.csv --flat --out tmp/plan
+
+With `--audio`, it's enough to move an unused take's file out of the audio folder. An unlogged file that has sound and isn't found doesn't stop the run, so keep those out of the app's build.
+
 ## What's proved and what's tested
-**The reports' rows** are proved to keep these rules, whatever lines, takes and cast were read. They're stated in src/rules.stet, and the reports that a run saves are made from those rows.
+**The reports' rows** are proved to keep these rules, whatever lines, takes and cast were read. They're stated in src/rules.stet, and the reports that a run saves are made from those rows, with only the map's paths cut by `--flat`.
 - The map plays only a logged or found take that isn't rejected or missing. It has the line's character, language and delivery, and its text reads as the same words in that language.
 - That take's text and the line's have the same pronunciations written in their marks, in the same order. So `[a|name]` never stands in for `[a|sound]`.
 - Of the takes that fit, the map has the last approved one, or else the last unreviewed one.
@@ -92,6 +108,10 @@ It's also proved that each sheet's parser is given all of the file that was read
 - Each `save as` is written from its clip's code, and a number that neither the folder nor the log has with that code.
 - No two of a script's clips have the same code. That's checked on every run, which stops if they do.
 
+**With `--flat`,** those rules hold of the whole paths, and these are proved as well:
+- Each `file` cell in the map is what follows its path's last slash or backslash. No other cell or row of any report changes, so the same takes are chosen and the same clips are listed.
+- Every take that has a name in the map, and isn't missing, is of that row's clip and isn't rejected. No file that was listed as empty has such a name. That's checked on every run, which stops otherwise.
+
 **The script's size** is proved too: the reports are never made from more than 1,000,000 lines, and a template has as many fillings as were counted.
 
 **The folder** is proved to be replaced only if it's missing, or each thing that the disk listed in it was found to be a plain file that's a .DS_Store or has a report's name. A recording list counts only if it was read and no row has a file or a status, or if it had gone by then, and new-takes.csv likewise only if every status is unreviewed. A list that has rows counts only if a new report has the same name. Nothing else in the program changes a file, so no recording is changed.
@@ -103,10 +123,11 @@ It's also proved that each sheet's parser is given all of the file that was read
 - Listing the audio folder, which includes which files are empty, comparing paths, and refusing one that leads out.
 - Working out a code, writing a name and reading one back. Across runs, two clips could only share a code by a clash in 64 bits of SHA-256, which isn't checked.
 - That every take that should be found is found, and in order, that a take whose file is there isn't called missing, and that a name has the very next number.
+- That `--flat` takes names in another case for the same, refuses a path that doesn't end in a name, and refuses nothing else.
 - A list's order and its `lines` and `why` cells, the rows of new-takes.csv and unknown-files.csv, and the summary.
 - Writing the rows as CSV under the right file names, and knowing a report again by its name and header. That includes whose list it is, and whether it has rows.
 - Refusing an input that's in `--out`, saving all of the reports or none, and sparing a list that another run has just saved.
 
-The tests compare all of the reports and the summary with a simple model, on generated scripts that have templates and two languages, with and without an audio folder. They run the command through simulated kills, power cuts, disk faults and a second run at the same time. Scripts run the built program on the example, where they log its lists and go through a round as described above, on links, on a log of 100,000 takes, on a folder of 100,000 files, and on scripts at and over the limit.
+The tests compare all of the reports and the summary with a simple model, on generated scripts that have templates and two languages, with and without an audio folder and `--flat`. They run the command through simulated kills, power cuts, disk faults and a second run at the same time. Scripts run the built program on the example, where they log its lists and go through a round as described above, on links, on a log of 100,000 takes, on a folder of 100,000 files, and on scripts at and over the limit.
 
 Nothing protects a file that's put in `--out`, or edited there, while a run is saving. And the map only knows the audio folder as it was during the run, so a file that was still being copied counts as there.
