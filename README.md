@@ -92,38 +92,44 @@ Rename one of the files, and change its row in the log:
 With `--audio`, it's enough to move an unused take's file out of the audio folder. An unlogged file that has sound and isn't found doesn't stop the run, so keep those out of the app's build.
 
 ## What's proved and what's tested
-**The reports' rows** are proved to keep these rules, whatever lines, takes and cast were read. They're stated in src/rules.stet, and the reports that a run saves are made from those rows, with only the map's paths cut by `--flat`.
-- The map plays only a logged or found take that isn't rejected or missing. It has the line's character, language and delivery, and its text reads as the same words in that language.
+**The reports' rows** are proved to keep these rules, whatever lines, takes and cast were read. The rules are stated in src/rules.stet.
+- The map plays only a logged or found take that isn't rejected or missing, and that has the line's character, language, delivery and words. Which texts count as the same words is only tested, and REVIEWS.md has cases where that's wrong.
 - That take's text and the line's have the same pronunciations written in their marks, in the same order. So `[a|name]` never stands in for `[a|sound]`.
 - Of the takes that fit, the map has the last approved one, or else the last unreviewed one.
 - Each line, and each filling of a template, is in the map if it has a usable take. Otherwise its clip is on the list of the actor who is cast for it.
-- A list has only its actor's clips that a line needs and that have no usable take. No two rows read as the same clip, on one list or on two.
-- Each take's file is either in the map or among the unused takes, and never both.
+- A list has only its actor's clips that a line needs and that have no usable take. No clip is listed twice, on one list or on two.
+- Each take's path is either in the map or among the unused takes, with the right reason, and never both.
 
-It's also proved that each sheet's parser is given all of the file that was read, that a status is only known by its own name, that no two logged takes have exactly the same file name, that none is missing without `--audio`, and that the plan gives each unused take the right reason.
+These rules know a take by its path, and not by its sound. So a copy of a rejected take, or a link to it, can be played if it has its own row in the log or a new number. And an unused take may be the file that a link in the map leads to.
 
-**With `--audio`,** these are proved too, of the files that were listed in the folder:
-- Each file in the map was listed as one that isn't empty, under that path or one that the log takes for the same.
-- The log's takes keep their files, statuses, words and order, and found takes come after them. A found take is unreviewed, has the words of a line whose code is in its name, and has a code and number that no row of the log has.
+**The log** is proved to be accepted only if each status is approved, unreviewed or rejected, and no two takes have exactly the same path. Without `--audio`, no take is called missing.
+
+**With `--audio`,** these are proved too, of the files that the run saw in the folder:
+- Each file in the map was there, and wasn't empty. The map has the log's spelling, so it may say A.wav where the folder has a.wav.
+- The log's takes keep their files, statuses, words and order, and found takes come after them. A found take is unreviewed, is taken for the clip whose code is in its name, and has a code and number that no row of the log has.
 - Each `save as` is written from its clip's code, and a number that neither the folder nor the log has with that code.
 - No two of a script's clips have the same code. That's checked on every run, which stops if they do.
 
-**With `--flat`,** those rules hold of the whole paths, and these are proved as well:
+**With `--flat`,** the rules above hold of the paths before they're cut, and these are proved as well:
 - Each `file` cell in the map is what follows its path's last slash or backslash. No other cell or row of any report changes, so the same takes are chosen and the same clips are listed.
-- Every take that has a name in the map, and isn't missing, is of that row's clip and isn't rejected. No file that was listed as empty has such a name. That's checked on every run, which stops otherwise.
+- No name in the map is also that of another clip's take, a rejected take or, with `--audio`, an empty file. That's checked on every run, which stops otherwise. The check leaves out unlogged files that have sound and aren't found. It also leaves out takes that count as missing, even one that's still there in a linked folder or a hidden one such as .old.
 
-**The script's size** is proved too: the reports are never made from more than 1,000,000 lines, and a template has as many fillings as were counted.
+**The script's size** is proved too: the reports are never made from more than 1,000,000 lines.
 
-**The folder** is proved to be replaced only if it's missing, or each thing that the disk listed in it was found to be a plain file that's a .DS_Store or has a report's name. A recording list counts only if it was read and no row has a file or a status, or if it had gone by then, and new-takes.csv likewise only if every status is unreviewed. A list that has rows counts only if a new report has the same name. Nothing else in the program changes a file, so no recording is changed.
+**The `--out` folder** is proved to be replaced only if the run saw nothing in it but a .DS_Store and plain files with reports' names. Nothing else in the program changes a file, so no recording is changed. It's also proved that the folder is kept if the run saw any of these, though other edits to a report can be lost:
+- a recording list in which a row has a file or a status
+- a new-takes.csv in which a status isn't unreviewed
+- a list that has rows, unless a new list has the same name
 
 **The proofs stop at these jobs, which are only tested:**
-- Reading the sheets, which includes that no row is skipped, which file is which sheet, which cell is in which column and who is cast as whom, and expanding templates.
+- Accepting good input. The proofs are about what a run saves, and don't say that it will save.
+- Reading the sheets, which includes that no row is skipped, which file is which sheet, which cell is in which column and who is cast as whom, and filling in templates. Only the number of a template's fillings is proved.
 - Refusing just the rows that would pass the limit, and doing so before they're expanded.
 - Working out a text's words: which punctuation and capitals are ignored, and which letters a mark is on. That a Turkish `[I|name]` isn't `[i|name]` is part of this.
 - Listing the audio folder, which includes which files are empty, comparing paths, and refusing one that leads out.
 - Working out a code, writing a name and reading one back. Across runs, two clips could only share a code by a clash in 64 bits of SHA-256, which isn't checked.
 - That every take that should be found is found, and in order, that a take whose file is there isn't called missing, and that a name has the very next number.
-- That `--flat` takes names in another case for the same, refuses a path that doesn't end in a name, and refuses nothing else.
+- That `--flat` counts A.wav and a.wav as one name, refuses a path that doesn't end in a name, and refuses nothing else.
 - A list's order and its `lines` and `why` cells, the rows of new-takes.csv and unknown-files.csv, and the summary.
 - Writing the rows as CSV under the right file names, and knowing a report again by its name and header. That includes whose list it is, and whether it has rows.
 - Refusing an input that's in `--out`, saving all of the reports or none, and sparing a list that another run has just saved.
