@@ -643,6 +643,49 @@ test "two rows of the log are two takes, even with one code and number" with sce
   })
 }
 
+test "a rejected take's unreviewed copy is rejected too, and a retake is listed" with scenarios {
+  (backup, monday) = ("backup/ann-d42bac21880122d4-1.wav", "monday/ann-d42bac21880122d4-1.wav")
+  with_tool(() => {
+    write_file("script", script_header + "hi,Owl,en,,Hello!")
+    write_file(
+      "takes",
+      log_header + "{backup},unreviewed,Owl,en,,Hello!\n{monday},rejected,Owl,en,,Hello!",
+    )
+    deliver([backup, monday])
+    expect run_command(with_audio) == CommandResult {
+      stdout: "1 clip needed: 0 reused, 1 to record\n  Ann: 1\n2 takes unused\n"
+        + "Audio: 0 found, 0 missing, 0 unknown\n",
+    }
+
+    expect saved_rows("unused-takes.csv").map(row => row[1]) == ["rejected", "rejected"]
+    expect saved_rows("record-ann.csv").map(row => row[7..].join(","))
+      == ["ann-d42bac21880122d4-2.wav,rejected"]
+  })
+}
+
+test "so is one without --audio, but an approved copy and the next number stand" with scenarios {
+  with_tool(() => {
+    write_file("script", hello_and_goodbye + "\ngo,Owl,en,,Off we go!")
+    write_file(
+      "takes",
+      log_header + """
+        ann-d42bac21880122d4-1.mp3,rejected,Owl,en,,Hello!
+        ANN-D42BAC21880122D4-01.WAV,unreviewed,Owl,en,,Hello!
+        raw/ann-a323e483f61b1691-1.wav,rejected,Owl,en,,Goodbye!
+        cleaned/ann-a323e483f61b1691-1.wav,approved,Owl,en,,Goodbye!
+        ann-62eb676264b95041-1.wav,rejected,Owl,en,,Off we go!
+        ann-62eb676264b95041-2.wav,unreviewed,Owl,en,,Off we go!
+        """,
+    )
+    expect run_command(command) == CommandResult {
+      stdout: "3 clips needed: 2 reused, 1 to record\n  Ann: 1\n4 takes unused\n",
+    }
+
+    expect saved_rows("audio-map.csv").map(row => row[2])
+      == ["cleaned/ann-a323e483f61b1691-1.wav", "ann-62eb676264b95041-2.wav"]
+  })
+}
+
 test "a list says why each clip is on it, and a missing file outranks a rejection" with scenarios {
   (first, second) = each(("approved", "rejected"), ("rejected", "unreviewed"))
   with_tool(() => {
