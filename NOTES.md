@@ -19,6 +19,7 @@
 12. With `--audio`, the map never names a missing or empty file, and no audio file is ever changed.
 13. A run never replaces a new-takes.csv in which a status was changed.
 14. `--flat` never changes which take is chosen, or what an actor is asked to record.
+15. An unreviewed take is never played if the log rejects its code and number.
 
 ## Other rules
 - The delivery must match, and a blank one matches only a blank one.

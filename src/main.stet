@@ -61,6 +61,13 @@ claim before output.save(_, _) {
     }
 }
 
+// An unreviewed take is never played if the log rejects its code and number.
+claim before output.save(_, _) {
+  last take_log.read(_, _) returned log
+    and last Tables.of(_, _, _) returned rows
+    and rules.plays_no_rejected_copy(rows, log)
+}
+
 // With --audio, the map and the lists' names agree with the log and with what was in the folder.
 claim before output.save(_, _) {
   Pickup.of never called

@@ -918,6 +918,10 @@ test "--flat is refused just when the model's app could play a wrong file" (expe
   with_tool(() => compare_with(Model { ..expected.with_one_name(), is_flat: true }))
 }
 
+test "they match it when the log has copies of a take" (expected: Model) with scenarios {
+  with_tool(() => compare_with(expected.with_one_code()))
+}
+
 test "they match it for a script that has every kind of line in every voice" with scenarios {
   with_tool(() => compare_with(Model { ..model.every_line(), has_audio: each(false, true) }))
 }

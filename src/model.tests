@@ -238,7 +238,7 @@ fn Model.said(self, pick: u8, change: Change) -> Said {
   }
 }
 
-fn Model.log(self) -> List<Logged> {
+fn Model.written_log(self) -> List<Logged> {
   var log = List<Logged>()
   for at, recording in @recordings {
     named_for = @said(recording.source, :nothing)
@@ -259,6 +259,18 @@ fn Model.log(self) -> List<Logged> {
   }
 
   log
+}
+
+// An unreviewed row counts as rejected if a rejected row has its code and number.
+fn Model.log(self) -> List<Logged> {
+  written = @written_log()
+  rejected = written.filter(logged => logged.verdict is :rejected).filter_map(logged => logged.tag)
+  written.map(logged => {
+    is_copy = logged.verdict is :unreviewed
+      and logged.tag is some(own)
+      and rejected.any(tag => tag.said.clip() == own.said.clip() and tag.number == own.number)
+    Logged { ..logged, verdict: if is_copy { :rejected } else { logged.verdict } }
+  })
 }
 
 fn Model.unlogged(self) -> List<Unlogged> {
@@ -366,7 +378,7 @@ pub fn Model.script_rows(self) -> List<List<Text>> {
 }
 
 pub fn Model.log_rows(self) -> List<List<Text>> {
-  @log().map(logged => row([logged.file, logged.verdict.name], logged.said))
+  @written_log().map(logged => row([logged.file, logged.verdict.name], logged.said))
 }
 
 fn row(start: [Text], said: Said) -> List<Text> { start + said.cells() }
@@ -461,6 +473,17 @@ pub fn Model.with_one_name(self) -> Model {
     number: none,
     format: :wav,
     filing: :like_first,
+  })
+
+  Model { ..self, recordings }
+}
+
+// They seldom share a code and number either, so this names all of the logged ones for one clip.
+pub fn Model.with_one_code(self) -> Model {
+  recordings = @recordings.map(recording => Recording {
+    ..recording,
+    source: 0,
+    number: recording.number else :one,
   })
 
   Model { ..self, recordings }

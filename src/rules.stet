@@ -1,5 +1,5 @@
-// Rules 1 to 6, 10 and 12 in NOTES.md, stated of the reports' rows and the texts that were written.
-// The plan in between doesn't appear in them.
+// Rules 1 to 6, 10, 12 and 15 in NOTES.md, stated of the reports' rows and the texts that were
+// written. The plan in between doesn't appear in them.
 import ./audio_folder { Entry }
 import ./cast { Cast }
 import ./clips { Clip, Cue, Take, Wording }
@@ -154,6 +154,35 @@ spec fn tells_unused_from_played(tables: Tables, takes: [Take]) -> Bool {
     and every row in tables.unused_takes {
       any logged in takes { row.get(0) == logged.file and shows(row, 2, logged.wording) }
     }
+}
+
+// Rule 15. The map only has a code and number that the log rejects if that very file is approved.
+// Any file that isn't logged has a code and number that the log doesn't have at all.
+pub spec fn plays_no_rejected_copy(tables: Tables, log: [Take]) -> Bool {
+  every row in tables.audio_map {
+    row.size == 8 and (is_cleared(row[2], log) or has_unlogged_tag(row[2], log))
+  }
+}
+
+spec fn is_cleared(file: Str, log: [Take]) -> Bool {
+  any logged in log {
+    logged.file == file
+      and (logged.status is :approved or every other in log {
+        other.status is not :rejected or are_named_apart(logged, other)
+      })
+  }
+}
+
+spec fn are_named_apart(logged: Take, other: Take) -> Bool {
+  tag_of(logged) returns _
+    and tag_of(other) returns _
+    and (tag_of(logged) is none or tag_of(logged) != tag_of(other))
+}
+
+spec fn has_unlogged_tag(file: Str, log: [Take]) -> Bool {
+  Tag.of(file) returns _
+    and Tag.of(file) is some(tag)
+    and every logged in log { tag_of(logged) returns _ and tag_of(logged) != tag }
 }
 
 // Rule 12. Each file in the map was seen in the audio folder, and wasn't empty.
