@@ -24,6 +24,7 @@
 ## Other rules
 - The delivery must match, and a blank one matches only a blank one.
 - An unreviewed take may be reused, and the map shows its status.
+- An unreviewed row counts as rejected, in every report, if a rejected row has its code and number, whatever words that row has, and even if its file is gone.
 - A recast character's old takes are reused until they're marked as rejected.
 - Spacing, a word's opening capital and sentence punctuation don't change the spoken words, so "Well done!" fits "Well done.", "Polish" fits "polish" and "Sí, ¿vienes?" fits "¿Sí, vienes?", unless a mark tells them apart. A question mark counts.
 - The punctuation that's ignored is full stops, commas, exclamation marks, ¿, ellipses, long dashes and double quotes. Any other sign counts, so "c-a-t" isn't "cat". So does a full stop directly before a digit, a comma or a long dash with a digit directly on each side, and anything in a mark.

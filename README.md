@@ -64,7 +64,7 @@ Add `--audio DIR`, the folder that the log's paths start from, and the command n
        ,,Owl,en,,I see two cows.,count,ann-lee-6cf86dfd3b319f7f-1.wav,new
 
 2. **Get the files.** Put them anywhere in the audio folder, such as tmp/audio/monday, and run the command again. They go into the map as unreviewed takes, their clips leave the list, and the summary ends with `Audio: 3 found, 0 missing, 0 unknown`.
-3. **Review them.** new-takes.csv lists what was found. Listen to each file, set its status to approved or rejected, and paste the rows at the end of the log. Then delete new-takes.csv, since a run won't replace it once a status has changed. Only the log's statuses count, so the map has a take that you've rejected until you log it and run again.
+3. **Review them.** new-takes.csv lists what was found. Listen to each file, set its status to approved or rejected, and paste the rows at the end of the log. Then delete new-takes.csv, since a run won't replace it once a status has changed. Only the log's statuses count, so the map has a take that you've rejected until you log it and run again. An unreviewed row counts as rejected if a rejected row anywhere in the log has its code and number, with or without `--audio`, so you needn't review a backup too. An approved row still stands.
 4. **Send a retake.** Run the command again. If you rejected "I see two cows.", it's back on Ann's list under the next number. A copy of the rejected file that has the same code and number is never picked up, whatever folder it's in.
 
        ,,Owl,en,,I see two cows.,count,ann-lee-6cf86dfd3b319f7f-2.wav,rejected
@@ -95,12 +95,13 @@ With `--audio`, it's enough to move an unused take's file out of the audio folde
 **The reports' rows** are proved to keep these rules, whatever lines, takes and cast were read. The rules are stated in src/rules.stet.
 - The map plays only a logged or found take that isn't rejected or missing, and that has the line's character, language, delivery and words. Which texts count as the same words is only tested, and REVIEWS.md has cases where that's wrong.
 - That take's text and the line's have the same pronunciations written in their marks, in the same order. So `[a|name]` never stands in for `[a|sound]`.
+- An unreviewed take is never played if the log rejects its code and number. In these rules it counts as rejected.
 - Of the takes that fit, the map has the last approved one, or else the last unreviewed one.
 - Each line, and each filling of a template, is in the map if it has a usable take. Otherwise its clip is on the list of the actor who is cast for it.
 - A list has only its actor's clips that a line needs and that have no usable take. No clip is listed twice, on one list or on two.
 - Each take's path is either in the map or among the unused takes, with the right reason, and never both.
 
-These rules know a take by its path, and not by its sound. So a copy of a rejected take, or a link to it, can be played if it has its own row in the log or a new number. And an unused take may be the file that a link in the map leads to.
+These rules know a take by its path, and not by its sound. So a copy of a rejected take, or a link to it, can be played if you approve it, or if its name doesn't have the rejected code and number. And an unused take may be the file that a link in the map leads to.
 
 **The log** is proved to be accepted only if each status is approved, unreviewed or rejected, and no two takes have exactly the same path. Without `--audio`, no take is called missing.
 

@@ -186,6 +186,7 @@ fn run(options: Options) {
 
   var tables = Tables.of(matching.plan(cues, takes), voices.actors(), pickup)
   proof rules.tables_keep_them(tables, cues, takes, voices)
+  proof rules.copies_stay_out(tables, cues, log, takes)
   proof if pickup is some(picked) { rules.names_are_new(tables, cues, log, picked) }
   summary = reports.summary(tables)
   if options.flat { tables.audio_map = flatten(tables.audio_map, takes, pickup) }

@@ -2,7 +2,7 @@
 import big { Nat }
 import ./audio_folder { Entry }
 import ./clips { Clip, Cue, Take }
-import ./take_log { file_key }
+import ./take_log { file_key, tag_of }
 import ./take_names { Tag, code_of }
 
 pub type Pickup {
@@ -65,16 +65,14 @@ pub fn Pickup.next_tag(self, clip: Clip) -> Tag {
   Tag { number: (@highest.get(code) else Nat.zero()).add(Nat.from_u64(1)), code }
 }
 
-pub fn tag_of(logged: Take) -> Tag? { Tag.of(file_key(logged.file)) }
-
 fn tags_in_log(log: [Take]) -> Set<Tag> {
   claim every logged in log {
-    tag_of(logged) returns _ and if tag_of(logged) is some(tag) { result.has(tag) }
+    tag_of(logged.file) returns _ and if tag_of(logged.file) is some(tag) { result.has(tag) }
   }
 
   var tags = Set<Tag>()
   for logged in log {
-    if tag_of(logged) is some(tag) { _ = tags.add(tag) }
+    if tag_of(logged.file) is some(tag) { _ = tags.add(tag) }
   }
 
   tags
@@ -200,12 +198,12 @@ spec fn is_found(new: Take, cues: [Cue], log: [Take], entries: [Entry]) -> Bool 
     and Tag.of(new.file) returns _
     and Tag.of(new.file) is some(tag)
     and has_code(new.clip, tag.code)
-    and every logged in log { tag_of(logged) returns _ and tag_of(logged) != tag }
+    and every logged in log { tag_of(logged.file) returns _ and tag_of(logged.file) != tag }
 }
 
 spec fn Pickup.knows_used_numbers(self, log: [Take], entries: [Entry]) -> Bool {
   (every logged in log {
-    tag_of(logged) returns _ and if tag_of(logged) is some(tag) { @is_used_up(tag) }
+    tag_of(logged.file) returns _ and if tag_of(logged.file) is some(tag) { @is_used_up(tag) }
   })
     and every entry in entries {
       Tag.of(entry.path) returns _ and if Tag.of(entry.path) is some(tag) { @is_used_up(tag) }

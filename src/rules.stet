@@ -5,10 +5,11 @@ import ./cast { Cast }
 import ./clips { Clip, Cue, Take, Wording }
 import ./flat_map
 import ./matching { Plan }
-import ./pickup { Pickup, is_there, tag_of }
+import ./pickup { Pickup, is_there }
 import ./tables {
   Rows, Tables, are_named, asks_for, is_list_for, is_name_for, lists_in_order, plays, shows,
 }
+import ./take_log { has_no_rejected_copy, tag_of }
 import ./take_names { Tag }
 
 part proofs/rules
@@ -52,6 +53,16 @@ pub proof fn names_are_new(made: Tables, cues: [Cue], log: [Take], pickup: Picku
   claim every entries: List<Entry> {
     if pickup.is_of(cues, log, entries) { offers_only_new_names(made, cues, log, entries) }
   }
+}
+
+// The map has only the log's takes and found ones, and neither kind is a rejected take's copy.
+pub proof fn copies_stay_out(made: Tables, cues: [Cue], log: [Take], takes: [Take]) {
+  require plays_only_the_right_take(made, cues, takes)
+  require every usable in takes {
+    usable.status is :rejected or is_cleared(usable.file, log) or has_unlogged_tag(usable.file, log)
+  }
+
+  claim plays_no_rejected_copy(made, log)
 }
 
 // So long as its names are clear, a map still plays the right takes without its folders.
@@ -166,23 +177,14 @@ pub spec fn plays_no_rejected_copy(tables: Tables, log: [Take]) -> Bool {
 
 spec fn is_cleared(file: Str, log: [Take]) -> Bool {
   any logged in log {
-    logged.file == file
-      and (logged.status is :approved or every other in log {
-        other.status is not :rejected or are_named_apart(logged, other)
-      })
+    logged.file == file and (logged.status is :approved or has_no_rejected_copy(logged, log))
   }
-}
-
-spec fn are_named_apart(logged: Take, other: Take) -> Bool {
-  tag_of(logged) returns _
-    and tag_of(other) returns _
-    and (tag_of(logged) is none or tag_of(logged) != tag_of(other))
 }
 
 spec fn has_unlogged_tag(file: Str, log: [Take]) -> Bool {
   Tag.of(file) returns _
     and Tag.of(file) is some(tag)
-    and every logged in log { tag_of(logged) returns _ and tag_of(logged) != tag }
+    and every logged in log { tag_of(logged.file) returns _ and tag_of(logged.file) != tag }
 }
 
 // Rule 12. Each file in the map was seen in the audio folder, and wasn't empty.
@@ -225,7 +227,7 @@ pub spec fn offers_only_new_names(
 }
 
 spec fn is_new(tag: Tag, log: [Take], entries: [Entry]) -> Bool {
-  (every logged in log { tag_of(logged) returns _ and tag_of(logged) != tag })
+  (every logged in log { tag_of(logged.file) returns _ and tag_of(logged.file) != tag })
     and every entry in entries { Tag.of(entry.path) returns _ and Tag.of(entry.path) != tag }
 }
 

@@ -2,6 +2,7 @@
 import unicode
 import ./clips { Status, Take }
 import ./sheets { Mistake }
+import ./take_names { Tag }
 
 // Returns the takes in the order they were logged. A file may be logged only once, or else one row
 // could approve the audio that another rejects.
@@ -18,6 +19,13 @@ pub fn read(text: Str, has_audio_folder: Bool = false) -> List<Take> {
 
   // No file is in two takes. That other spellings of its path count too is only tested.
   claim if succeeds { result.all_distinct(logged => logged.file) }
+
+  // A take that's still unreviewed doesn't have the code and number of a rejected one.
+  claim if succeeds {
+    every logged in result {
+      logged.status is not :unreviewed or has_no_rejected_copy(logged, result)
+    }
+  }
 
   var takes = List<Take>(), row_of_file = Map<Text, Int>()
   sheets.each_row(text, ["file", "status", "character", "language", "delivery", "text"], row => {
@@ -39,7 +47,62 @@ pub fn read(text: Str, has_audio_folder: Bool = false) -> List<Take> {
     takes.push(Take { file, status, clip: sheets.read_clip(wording), wording })
   })
 
-  takes
+  reject_copies(takes)
+}
+
+// Files that have one code and number are copies of one take, so a rejection covers all of them
+// that haven't been reviewed.
+fn reject_copies(take log: List<Take>) -> List<Take> {
+  claim every logged in result { logged.status is :approved or tag_of(logged.file) returns _ }
+
+  // Just those copies change, and only in their status.
+  claim result.size == (old log).size
+  claim every at, written in old log {
+    if written.status is :unreviewed and not has_no_rejected_copy(written, old log) {
+      result[at] == Take { ..written, status: :rejected }
+    } else {
+      result[at] == written
+    }
+  }
+
+  rejected = rejected_tags(log)
+  for edit logged in log {
+    if logged.status is :unreviewed and tag_of(logged.file) is some(tag) and rejected.has(tag) {
+      logged.status = :rejected
+    }
+  }
+
+  log
+}
+
+fn rejected_tags(log: [Take]) -> Set<Tag> {
+  claim every logged in log {
+    logged.status is not :rejected
+      or (tag_of(logged.file) returns _ and if tag_of(logged.file) is some(tag) { result.has(tag) })
+  }
+
+  claim every tag in result {
+    any logged in log { logged.status is :rejected and tag_of(logged.file) == tag }
+  }
+
+  var tags = Set<Tag>()
+  for logged in log {
+    if logged.status is :rejected and tag_of(logged.file) is some(tag) { _ = tags.add(tag) }
+  }
+
+  tags
+}
+
+pub fn tag_of(file: Str) -> Tag? { Tag.of(file_key(file)) }
+
+pub spec fn has_no_rejected_copy(logged: Take, log: [Take]) -> Bool {
+  tag_of(logged.file) returns _
+    and if tag_of(logged.file) is some(tag) {
+      every other in log {
+        other.status is not :rejected
+          or (tag_of(other.file) returns _ and tag_of(other.file) != tag)
+      }
+    }
 }
 
 fn read_status(word: Str) -> Status {

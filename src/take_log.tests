@@ -26,6 +26,16 @@ test "a rejected file can't be approved by another row" {
   }
 }
 
+test "a rejection covers an unreviewed row with its code and number, whatever the words" {
+  rows: List<Text> = [
+    "bo-d42bac21880122d4-1.wav,rejected,Fox,es,,Hola",
+    `old\ann-D42BAC21880122D4-01.ogg,unreviewed,Owl,en,,Hello`,
+  ]
+  expect read_rows(each(rows, rows.reversed()).join("\n")).all(logged => logged.status is :rejected)
+  expect read_rows("a/1.wav,rejected,Owl,en,,Hi\nb/1.wav,unreviewed,Owl,en,,Hi")[1].status
+    is :unreviewed
+}
+
 // Each of these leads back to the folder that it starts in.
 table Detour  | path: Str {
   dot         | "./"
