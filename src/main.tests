@@ -859,6 +859,39 @@ test "a rejected take or an empty file can't share a name in the map, until it h
   })
 }
 
+test "a file that's neither logged nor found can't share a name in the map" with scenarios {
+  (played, row, stray) = each(
+    ("en/1.mp3", "", "es/1.mp3"),
+    ("d2/h.wav", "d1/h.wav,rejected,Owl,en,,Hello!", "rejects/H.wav"),
+    ("monday/ann-d42bac21880122d4-1.wav", "", "backup/ann-d42bac21880122d4-1.wav"),
+  )
+  with_tool(() => {
+    write_file("takes", log_header + "{played},approved,Owl,en,,Hello!\n{row}")
+    deliver([played, stray])
+    expect run_command(with_audio + " --flat") == same_name(played, stray)
+    expect read_file("plan/audio-map.csv") is none
+  })
+}
+
+test "a namesake is harmless if it's found, in a hidden folder or not in the map" with scenarios {
+  with_tool(() => {
+    write_file("script", hello_and_goodbye)
+    write_file("takes", log_header + "d2/h.wav,approved,Owl,en,,Hello!")
+    deliver([
+      "d2/h.wav",
+      ".trash/h.wav",
+      "d1/tone.wav",
+      "d2/tone.wav",
+      "backup/ann-a323e483f61b1691-1.wav",
+      "monday/ann-a323e483f61b1691-1.wav",
+    ])
+    expect run_command(with_audio + " --flat") == CommandResult {
+      stdout: "2 clips needed: 2 reused, 0 to record\n  Ann: 0\n1 take unused\n"
+        + "Audio: 2 found, 0 missing, 2 unknown\n",
+    }
+  })
+}
+
 fn sheet(header: Str, rows: [List<Text>]) -> Text {
   var text: Text = header
   for row in rows { csv.add_exact_row(edit text, row, ',') }
