@@ -20,6 +20,7 @@
 13. A run never replaces a new-takes.csv in which a status was changed.
 14. `--flat` never changes which take is chosen, or what an actor is asked to record.
 15. An unreviewed take is never played if the log rejects its code and number.
+16. With `--flat --audio`, a name in the map belongs only to usable takes of its clip, among the files that the build may copy. Those are all the files in the audio folder, outside hidden and linked folders.
 
 ## Other rules
 - The delivery must match, and a blank one matches only a blank one.

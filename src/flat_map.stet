@@ -1,5 +1,7 @@
 // Leaves the folders out of the map, for an app that keeps its recordings in one folder.
+import ./audio_folder { Entry }
 import ./clips { Take }
+import ./pickup { is_file_of }
 import ./tables { Rows }
 import ./take_log { file_key }
 
@@ -110,6 +112,28 @@ pub spec fn has_clear_names(map: Rows, takes: [Take], unplayable: [Text]) -> Boo
         names_differ(played.file, other.file) or is_harmless(other, played)
       }) and every file in unplayable { names_differ(played.file, file) }
     }
+  }
+}
+
+// Whether each file that has the name of a take in the map is a usable take of the same clip.
+pub spec fn names_only_usable_files(map: Rows, takes: [Take], entries: [Entry]) -> Bool {
+  every played in takes {
+    if not played.is_missing and any row in map { row.get(2) == played.file } {
+      every entry in entries {
+        entry.kind is :folder
+          or names_differ(played.file, entry.path)
+          or is_usable_for(entry, played, takes)
+      }
+    }
+  }
+}
+
+spec fn is_usable_for(entry: Entry, played: Take, takes: [Take]) -> Bool {
+  any usable in takes {
+    is_file_of(entry, usable.file)
+      and not usable.is_missing
+      and usable.status is not :rejected
+      and usable.clip == played.clip
   }
 }
 

@@ -94,6 +94,17 @@ claim before output.save(_, _) {
       })
 }
 
+// With --flat and --audio, a name in the map belongs only to usable takes of its clip, among all of
+// the files that were in the folder.
+claim before output.save(_, _) {
+  flatten never called
+    or Pickup.of never called
+    or (last audio_folder.list(_) returned entries
+      and last Pickup.of(_, _, _) returned pickup
+      and last Tables.of(_, _, _) returned rows
+      and flat_map.names_only_usable_files(rows.audio_map, pickup.takes, entries))
+}
+
 // The last reports never give way to ones that are made from more than 1,000,000 lines.
 claim before output.save(_, _) {
   last script.read(_, _, _, _) returned cues and cues.size <= 1_000_000

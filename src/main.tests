@@ -943,12 +943,20 @@ test "they match it with an audio folder" (expected: Model) with scenarios {
 }
 
 test "they match it with --flat" (expected: Model) with scenarios {
-  with_tool(() => compare_with(Model { ..expected, is_flat: true }))
+  with_tool(() => compare_with(Model { ..expected, namesakes: [], is_flat: true }))
+}
+
+test "they match it with --flat when the folder has namesakes" (expected: Model) with scenarios {
+  with_tool(() => compare_with(Model {
+    ..expected.with_a_fitting_take(),
+    has_audio: true,
+    is_flat: true,
+  }))
 }
 
 test "--flat is refused just when the model's app could play a wrong file" (expected: Model)
     with scenarios {
-  with_tool(() => compare_with(Model { ..expected.with_one_name(), is_flat: true }))
+  with_tool(() => compare_with(Model { ..expected.with_one_name(), namesakes: [], is_flat: true }))
 }
 
 test "they match it when the log has copies of a take" (expected: Model) with scenarios {

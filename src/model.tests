@@ -198,7 +198,7 @@ data Arrival {
   format: Format,
 }
 
-data Unlogged { file: Text, tag: Tag, is_empty: Bool, is_hidden: Bool, format: Format }
+data Unlogged { file: Text, tag: Tag?, is_empty: Bool, is_hidden: Bool }
 
 table Place  | start: Str      | is_hidden: Bool {
   top        | "ann"           | false
@@ -208,10 +208,14 @@ table Place  | start: Str      | is_hidden: Bool {
   dot_folder | ".trash/ann"    | true
 }
 
+// A file that isn't logged, and has the name of one that's logged or has arrived.
+data Namesake { source: u8, is_in_capitals: Bool, is_empty: Bool, is_hidden: Bool }
+
 pub data Model {
   lines: List<Line>,
   recordings: List<Recording>,
   arrivals: List<Arrival> = [],
+  namesakes: List<Namesake> = [],
   has_audio: Bool = false,
   is_flat: Bool = false,
 }
@@ -284,7 +288,22 @@ fn Model.unlogged(self) -> List<Unlogged> {
       tag: Tag { said, number: arrival.number.value },
       is_empty: arrival.is_empty,
       is_hidden: arrival.place.is_hidden,
-      format: arrival.format,
+    })
+  }
+
+  originals =
+    @log().map(logged => (logged.file, logged.tag)) + unlogged.map(sent => (sent.file, sent.tag))
+  if originals.is_empty() { return unlogged }
+
+  for at, namesake in @namesakes {
+    (original, tag) = originals[Int(namesake.source) % originals.size]
+    name = name_in(original)
+    file = if namesake.is_hidden { ".old/{at}/{name}" } else { "backup/{at}/{name}" }
+    unlogged.push(Unlogged {
+      file: if namesake.is_in_capitals { file.upper_ascii() } else { file },
+      tag,
+      is_empty: namesake.is_empty,
+      is_hidden: namesake.is_hidden or name.starts_with("."),
     })
   }
 
@@ -310,15 +329,18 @@ fn Model.seen(self) -> List<Unlogged> {
   @unlogged().filter(sent => @has_audio and not sent.is_hidden)
 }
 
-fn Model.seen_wavs(self) -> List<Unlogged> { @seen().filter(sent => sent.format is :wav) }
+fn Model.seen_wavs(self) -> List<Unlogged> {
+  @seen().filter(sent => sent.file.lower_ascii().ends_with(".wav"))
+}
 
 fn Model.found(self) -> List<Logged> {
   needed = @needed()
   tags = @log().filter_map(logged => logged.tag)
-  @seen_wavs().sorted_by(sent => (sent.tag.number, sent.file[..])).filter_map(sent => {
-    clip = sent.tag.said.clip()
+  @seen_wavs().sorted_by(sent => (sent.tag?.number else 0, sent.file[..])).filter_map(sent => {
+    own = try sent.tag
+    clip = own.said.clip()
     need = try needed.first_where(other => other.said.clip() == clip)
-    is_logged = tags.any(tag => tag.said.clip() == clip and tag.number == sent.tag.number)
+    is_logged = tags.any(tag => tag.said.clip() == clip and tag.number == own.number)
     if sent.is_empty or is_logged { return none }
     Logged {
       file: sent.file,
@@ -355,7 +377,7 @@ fn Model.lines_cell(self, said: Said) -> Text {
 fn Model.naming_cells(self, said: Said) -> List<Text> {
   if not @has_audio { return [] }
 
-  tags = @log().filter_map(logged => logged.tag) + @seen().map(sent => sent.tag)
+  tags = @log().filter_map(logged => logged.tag) + @seen().filter_map(sent => sent.tag)
   highest = tags.filter(tag => tag.said.clip() == said.clip()).map(tag => tag.number).max() else 0
   earlier = @log().filter(logged => logged.said.clip() == said.clip())
   why = if earlier.any(logged => logged.verdict is not :rejected) {
@@ -393,22 +415,24 @@ pub fn Model.map_rows(self) -> List<List<Text>> {
   log = @takes()
   @needed().filter_map(need => {
     logged = try chosen(log, need.said)
-    file = if @is_flat { logged.name() } else { logged.file }
+    file = if @is_flat { name_in(logged.file) } else { logged.file }
     row([need.line, need.items, file, logged.verdict.name], need.said)
   })
 }
 
-fn Logged.name(self) -> Text { @file.split('/').last() else panic("a split has a part") }
+fn name_in(path: Str) -> Text { path.split('/').last() else panic("a split has a part") }
 
-// Whether a line could get a bad recording, once the files are all copied into one folder. Each
-// arrival has a name of its own.
+// Whether a line could get anything but a usable take of its clip, once the files are all copied
+// into one folder.
 pub fn Model.could_play_wrong_file(self) -> Bool {
   log = @takes()
+  copied = @log().filter(logged => logged.state is not :absent).map(logged => logged.file)
+    + @seen().map(sent => sent.file)
   @is_flat and @needed().any(need => {
     played = chosen(log, need.said) else return false
-    log
-      .filter(other => other.name() == played.name() and other.state is not :absent)
-      .any(other => chosen([other], need.said) is none)
+    copied
+      .filter(file => name_in(file).equals_no_case_ascii(name_in(played.file)))
+      .any(file => chosen(log.filter(logged => logged.file == file), need.said) is none)
   })
 }
 
@@ -487,6 +511,16 @@ pub fn Model.with_one_code(self) -> Model {
   })
 
   Model { ..self, recordings }
+}
+
+// A namesake seldom has a name that's in the map, so this puts an approved take first, with a line
+// that needs it.
+pub fn Model.with_a_fitting_take(self) -> Model {
+  Model {
+    ..self,
+    lines: [Line { voice: :owl, wording: :plain(:a_name) }] + @lines,
+    recordings: [Recording { source: 0, change: :nothing, verdict: :approved }] + @recordings,
+  }
 }
 
 // Has every line in every voice, and takes of just the English Owl's and the Turkish Owl's "i".

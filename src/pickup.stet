@@ -177,10 +177,12 @@ spec fn Pickup.notices_missing_files(self, entries: [Entry]) -> Bool {
 
 // Whether the folder has a file that can be played at this path, as the log compares paths.
 pub spec fn is_there(file: Str, entries: [Entry]) -> Bool {
-  any entry in entries {
-    entry.kind is :playable
-      and (entry.path == file or (file_key(file) returns _ and has_key(entry, file_key(file))))
-  }
+  any entry in entries { is_file_of(entry, file) }
+}
+
+pub spec fn is_file_of(entry: Entry, file: Str) -> Bool {
+  entry.kind is :playable
+    and (entry.path == file or (file_key(file) returns _ and has_key(entry, file_key(file))))
 }
 
 spec fn has_key(entry: Entry, key: Str) -> Bool { key_of(entry) returns _ and key_of(entry) == key }
