@@ -1,9 +1,5 @@
 # Notes
 
-## Open questions
-- **Should `--flat` stop when two takes in the map have one name,** as the example's en/001.wav and es/001.wav do? It does, and asks for one to be renamed, since the app would play one file for both and break rule 1.
-- **Does the app's build copy only the recordings that the map uses?** A flat map doesn't say which folder a name is from, so I assume that it may copy others. So `--flat` also stops if a name in the map is that of a rejected take, an unused take of another clip, or an empty file. It doesn't stop for an unlogged file that has sound and isn't found, since nothing says that it's wrong.
-
 ## Rules that must always hold
 1. A child never hears the wrong clip: a reused take has the line's spoken words, character, language and delivery.
 2. A letter's name never stands in for its sound: a reused take has the same marked pronunciations, on the same words.
@@ -63,5 +59,6 @@ With `--audio`:
 With `--flat`:
 - The map's `file` cell has only what follows the path's last slash or backslash, in the same spelling.
 - Names are compared as the log compares paths, so en/A.wav and es/a.wav have one name. A take in the map may share its name with a spare take of its own clip, or with one whose file `--audio` shows to be absent. A link that leads nowhere or out of DIR, or a file whose path isn't UTF-8, counts as an empty file.
+- A row of the log is for one file. So if the disk has both en/a.wav and en/A.wav, and that name is in the map, the run stops for each that isn't spelled as in the log.
 - A take in the map whose path doesn't end in a name, such as `a.wav/` or `a.wav/.`, is a mistake.
 - Names are checked after the sheets and the audio folder. All of their mistakes are listed by path, the run exits with 1, and nothing is written.

@@ -79,7 +79,7 @@ Files and folders whose names open with a dot are passed over, and a link is onl
 ## A map without folders
 If the app keeps its recordings in one folder, add `--flat`, with or without `--audio`. The map's `file` cell then has only what follows the path's last slash or backslash, so `en/day 1/Hello.wav` becomes `Hello.wav`. Takes are still looked for by their whole paths, which the other reports keep.
 
-One folder can't hold two files of one name, even in different cases. So the run stops, and writes nothing, if a name in the map is also that of another clip's take, a rejected take or, with `--audio`, an empty file. The example has such a pair:
+One folder can't hold two files of one name, even in different cases. So the run stops, and writes nothing, if a name in the map is also that of another clip's take, a rejected take or, with `--audio`, a file that's empty or is neither logged nor found. The example has such a pair:
 
     still-to-record: --flat: "en/001.wav" and "es/001.wav" have the same name, so rename one
 
@@ -89,7 +89,7 @@ Rename one of the files, and change its row in the log:
     tmp/main --script example/script.csv --takes tmp/renamed.csv --cast example/cast.csv \
       --lists example/lists.csv --flat --out tmp/plan
 
-With `--audio`, it's enough to move an unused take's file out of the audio folder. An unlogged file that has sound and isn't found doesn't stop the run, so keep those out of the app's build.
+With `--audio`, the app's build may copy any file in the audio folder, outside hidden and linked folders. So even an unlogged backup of a logged take stops the run. It's enough to move a file that the map doesn't use out of the audio folder, or into a hidden one such as .old.
 
 ## What's proved and what's tested
 **The reports' rows** are proved to keep these rules, whatever lines, takes and cast were read. The rules are stated in src/rules.stet.
@@ -113,7 +113,7 @@ These rules know a take by its path, and not by its sound. So a copy of a reject
 
 **With `--flat`,** the rules above hold of the paths before they're cut, and these are proved as well:
 - Each `file` cell in the map is what follows its path's last slash or backslash. No other cell or row of any report changes, so the same takes are chosen and the same clips are listed.
-- No name in the map is also that of another clip's take, a rejected take or, with `--audio`, an empty file. That's checked on every run, which stops otherwise. The check leaves out unlogged files that have sound and aren't found. It also leaves out takes that count as missing, even one that's still there in a linked folder or a hidden one such as .old.
+- No name in the map is also that of another clip's take or a rejected take, unless that take is missing. With `--audio`, each file that the run saw with such a name is a usable take of that clip. Both are checked on every run, which stops otherwise. The run doesn't look in hidden or linked folders.
 
 **The script's size** is proved too: the reports are never made from more than 1,000,000 lines.
 
@@ -130,7 +130,7 @@ These rules know a take by its path, and not by its sound. So a copy of a reject
 - Listing the audio folder, which includes which files are empty, comparing paths, and refusing one that leads out.
 - Working out a code, writing a name and reading one back. Across runs, two clips could only share a code by a clash in 64 bits of SHA-256, which isn't checked.
 - That every take that should be found is found, and in order, that a take whose file is there isn't called missing, and that a name has the very next number.
-- That `--flat` counts A.wav and a.wav as one name, refuses a path that doesn't end in a name, and refuses nothing else.
+- That `--flat` counts A.wav and a.wav as one name but two files, refuses a path that doesn't end in a name, and refuses nothing else.
 - A list's order and its `lines` and `why` cells, the rows of new-takes.csv and unknown-files.csv, and the summary.
 - Writing the rows as CSV under the right file names, and knowing a report again by its name and header. That includes whose list it is, and whether it has rows.
 - Refusing an input that's in `--out`, saving all of the reports or none, and sparing a list that another run has just saved.

@@ -1,7 +1,7 @@
 // Leaves the folders out of the map, for an app that keeps its recordings in one folder.
 import ./audio_folder { Entry }
 import ./clips { Take }
-import ./pickup { is_file_of }
+import ./pickup { is_file_of, takes_held }
 import ./tables { Rows }
 import ./take_log { file_key }
 
@@ -16,9 +16,11 @@ pub fn without_folders(take map: Rows) -> Rows {
 }
 
 // Fails if a name in the flat map could lead the app to the wrong recording, or to none. `map` has
-// whole paths.
-pub fn check_names(map: Rows, takes: [Take], unplayable: [Text]) {
-  claim if succeeds { has_clear_names(map, takes, unplayable) }
+// whole paths, and there are no entries without --audio.
+pub fn check_names(map: Rows, takes: [Take], entries: [Entry]) {
+  claim if succeeds {
+    has_clear_names(map, takes) and names_only_usable_files(map, takes, entries)
+  }
 
   played_by_name = first_played_by_name(map, takes)
   var problems = List<Text>()
@@ -28,31 +30,59 @@ pub fn check_names(map: Rows, takes: [Take], unplayable: [Text]) {
     }
   }
 
-  for done, other in takes {
-    invariant not problems.is_empty() or every seen in takes[..done] {
-      key_of(seen.file) returns _
-        and if played_by_name.get(key_of(seen.file)) is some(first) {
-          is_harmless(seen, takes[first])
-        }
-    }
+  problems += clashing_takes(played_by_name, takes)
+  problems += clashing_files(played_by_name, takes, entries)
 
+  // A take whose file is there clashes both as a take and as a file.
+  if not problems.is_empty() { fail UnclearNames { problems: Set.of(problems).keys() } }
+}
+
+fn clashing_takes(played_by_name: Map<Text, Size>, takes: [Take]) -> List<Text> {
+  proved require every _, at in played_by_name { at < takes.size }
+  claim not result.is_empty() or every other in takes {
+    key_of(other.file) returns _
+      and if played_by_name.get(key_of(other.file)) is some(at) { is_harmless(other, takes[at]) }
+  }
+
+  var problems = List<Text>()
+  for other in takes {
     at = played_by_name.get(key_of(other.file)) else continue
-    if not other.is_missing and (other.status is :rejected or other.clip != takes[at].clip) {
+    if not other.is_missing and not can_stand_in(other, takes[at]) {
       problems.push(clash(takes[at].file, other.file))
     }
   }
 
-  spec were_takes_clear = problems.is_empty()
-  for done, file in unplayable {
-    invariant not problems.is_empty()
-      or (were_takes_clear and every seen in unplayable[..done] {
-        key_of(seen) returns _ and not played_by_name.has(key_of(seen))
-      })
+  problems
+}
 
-    if played_by_name.get(key_of(file)) is some(at) { problems.push(clash(takes[at].file, file)) }
+fn clashing_files(played_by_name: Map<Text, Size>, takes: [Take], entries: [Entry]) -> List<Text> {
+  claim not result.is_empty() or every entry in entries {
+    entry.kind is :folder
+      or (key_of(entry.path) returns _
+        and if played_by_name.get(key_of(entry.path)) is some(at) {
+          is_usable_for(entry, takes[at], takes)
+        })
   }
 
-  if not problems.is_empty() { fail UnclearNames { problems } }
+  if entries.is_empty() { return [] }
+
+  held = takes_held(takes, entries)
+  var problems = List<Text>()
+  for index, entry in entries {
+    if entry.kind is :folder { continue }
+    played = takes[played_by_name.get(key_of(entry.path)) else continue]
+    match held[index] {
+      some(at) if can_stand_in(takes[at], played) => {}
+      some(at) => problems.push(clash(played.file, takes[at].file))
+      none => problems.push(clash(played.file, entry.path))
+    }
+  }
+
+  problems
+}
+
+fn can_stand_in(other: Take, played: Take) -> Bool {
+  not other.is_missing and other.status is not :rejected and other.clip == played.clip
 }
 
 // Returns the position of the first take in the map that has each name.
@@ -104,13 +134,13 @@ pub spec fn is_name_of(name: Str, path: Str) -> Bool {
 }
 
 // Whether each take in the map shares its name only with takes that could be played in its place,
-// or that are missing, and with no unplayable file.
-pub spec fn has_clear_names(map: Rows, takes: [Take], unplayable: [Text]) -> Bool {
+// or that are missing.
+pub spec fn has_clear_names(map: Rows, takes: [Take]) -> Bool {
   every played in takes {
     if not played.is_missing and any row in map { row.get(2) == played.file } {
-      (every other in takes {
+      every other in takes {
         names_differ(played.file, other.file) or is_harmless(other, played)
-      }) and every file in unplayable { names_differ(played.file, file) }
+      }
     }
   }
 }

@@ -12,10 +12,10 @@ test "a name is all that follows the last slash or backslash" (folders: Text, te
 }
 
 // Checks a log of which only the first take is in the map.
-fn check(played: Str, other_rows: Str = "") {
+fn check(played: Str, other_rows: Str = "", files: [Str] = []) {
   header = "file,status,character,language,delivery,text"
   takes = take_log.read("{header}\n{played},approved,Owl,en,,[a|name]\n{other_rows}")
-  check_names([["a", "", played]], takes, [])
+  check_names([["a", "", played]], takes, files.map(path => Entry { path, kind: :playable }))
 }
 
 test "a name in the map can't be that of a rejected take or another clip, however it's spelled" {
@@ -40,4 +40,25 @@ test "a path in the map has to end in a name" {
   path = each("a.wav/", `a.wav\`, "a.wav/.", "a.wav/b/..")
   expect check(path) fails UnclearNames { problems: [_] }
   check("b.wav", "{path},rejected,Owl,en,,Hi")
+}
+
+test "a file is a take's however the log spells its path" {
+  spare = each("old/a.wav", `.\OLD\A.wav`, "old/a.wav/.")
+  files = ["en/a.wav", "old/a.wav"]
+  check("./EN/a.wav", "{spare},approved,Owl,en,,[a|name]", files)
+  expect check("./EN/a.wav", "{spare},rejected,Owl,en,,[a|name]", files) fails UnclearNames {
+    problems: [_],
+  }
+}
+
+test "one row doesn't vouch for two files that differ in case" {
+  twin = each("en/A.wav", "EN/a.wav")
+  expect check("en/a.wav", files: [twin, "en/a.wav"]) fails UnclearNames { problems: [_] }
+  expect check("./en/a.wav", files: [twin, "en/a.wav"]) fails UnclearNames { problems: [_, _] }
+}
+
+test "a folder may have a name that's in the map" {
+  takes = take_log.read("file,status,character,language,delivery,text\na/a,approved,Owl,en,,Hi")
+  entries = [Entry { path: "a", kind: :folder }, Entry { path: "a/a", kind: :playable }]
+  check_names([["a", "", "a/a"]], takes, entries)
 }

@@ -81,16 +81,16 @@ claim before output.save(_, _) {
       and rules.offers_only_new_names(rows, cues, log, entries))
 }
 
-// With --flat, no name in the map is also that of a take or a file that mustn't be played for it.
+// With --flat, no name in the map is also that of a take that mustn't be played for it.
 claim before output.save(_, _) {
   flatten never called
     or (last take_log.read(_, _) returned log
       and last Tables.of(_, _, _) returned rows
       and if Pickup.of never called {
-        flat_map.has_clear_names(rows.audio_map, log, [])
+        flat_map.has_clear_names(rows.audio_map, log)
       } else {
         last Pickup.of(_, _, _) returned pickup
-          and flat_map.has_clear_names(rows.audio_map, pickup.takes, pickup.unplayable)
+          and flat_map.has_clear_names(rows.audio_map, pickup.takes)
       })
 }
 
@@ -151,7 +151,7 @@ fn pick_up(audio: cli.File, script_file: cli.File, cues: [Cue], log: [Take]) -> 
 }
 
 fn flatten(take map: Rows, takes: [Take], pickup: Pickup?) -> Rows {
-  flat_map.check_names(map, takes, pickup?.unplayable else []) catch unclear {
+  flat_map.check_names(map, takes, pickup?.entries else []) catch unclear {
     fail Failure.bad_sheet(unclear.problems.map(problem => "--flat: {problem}"))
   }
 

@@ -835,7 +835,7 @@ test "two clips are never given one name, and the old plan stays" with scenarios
   other = each("b/1.wav", `b\1.WAV`, "1.wav")
   with_tool(() => {
     write_file("takes", log_header + "a/1.wav,approved,Owl,en,,Hello\n{other},approved,Owl,en,,Bye")
-    deliver(["a/1.wav", "b/1.wav", "1.wav"])
+    deliver(["a/1.wav", if other == "1.wav" { "1.wav" } else { "b/1.wav" }])
     expect run_command(options).exit_code == 0
     old_map = read_file("plan/audio-map.csv")
     expect run_command(options + " --flat") == same_name("a/1.wav", other)
@@ -852,7 +852,7 @@ test "a rejected take or an empty file can't share a name in the map, until it h
   )
   with_tool(() => {
     write_file("takes", log_header + "new/1.wav,approved,Owl,en,,Hello\n{row}")
-    deliver(["new/1.wav", "unlogged/1.wav"])
+    deliver(["new/1.wav"])
     expect run_command(with_audio + " --flat").exit_code == 0
     write_file("audio/old/1.wav", contents)
     expect run_command(with_audio + " --flat") == same_name("new/1.wav", "old/1.wav")

@@ -6,11 +6,11 @@ import ./take_log { file_key, tag_of }
 import ./take_names { Tag, code_of }
 
 pub type Pickup {
-  pub readonly takes: List<Take>,       // The log's, marked if missing, and then the found.
-  pub readonly found: List<Take>,       // These are by number, and then by path.
-  pub readonly unknown: List<Text>,     // The other .wav files that aren't logged.
-  pub readonly unplayable: List<Text>,  // The empty files and the like, logged or not.
-  highest: Map<Text, Nat>,              // Each code's highest number in the folder or the log.
+  pub readonly takes: List<Take>,     // The log's, marked if missing, and then the found.
+  pub readonly found: List<Take>,     // These are by number, and then by path.
+  pub readonly unknown: List<Text>,   // The other .wav files that aren't logged.
+  pub readonly entries: List<Entry>,  // All that was in the folder, logged or not.
+  highest: Map<Text, Nat>,            // Each code's highest number in the folder or the log.
 }
 
 // Two different clips have the same code, so a file's name couldn't say which of them it holds.
@@ -53,8 +53,7 @@ pub fn Pickup.of(cues: [Cue], log: [Take], entries: [Entry]) -> Pickup {
   numbered.sort_with((a, b) => a.0.compare(b.0) < 0)
   found = numbered.map(pair => pair.1)
   highest = highest_numbers(logged_tags.keys() + tags_in_folder(entries))
-  unplayable = entries.filter(entry => entry.kind is :unplayable).map(entry => entry.path)
-  Pickup { takes: mark_missing(log, entries) + found, found, unknown, unplayable, highest }
+  Pickup { takes: mark_missing(log, entries) + found, found, unknown, entries, highest }
 }
 
 // What the clip's next take is to be saved as.
@@ -147,6 +146,34 @@ fn mark_missing(log: [Take], entries: [Entry]) -> List<Take> {
   })
 }
 
+// Returns the position of the take that each entry holds, if it holds one. A row of the log is for
+// one file, so of twins such as A.wav and a.wav, only one that's spelled as in the log is its take.
+pub fn takes_held(takes: [Take], entries: [Entry]) -> List<Size?> {
+  claim result.size == entries.size
+  claim every at, entry in entries {
+    if result[at] is some(held) { held < takes.size and is_file_of(entry, takes[held].file) }
+  }
+
+  var by_path = Map<Text, Size>(), by_key = Map<Text, Size>(), spellings = Map<Text, Int>()
+  for at, logged in takes {
+    invariant every path, held in by_path { held < at and takes[held].file == path }
+    invariant every key, held in by_key {
+      held < at and file_key(takes[held].file) returns _ and file_key(takes[held].file) == key
+    }
+
+    by_path[logged.file] = at
+    by_key[file_key(logged.file)] = at
+  }
+
+  for entry in entries { spellings.increment(key_of(entry)) }
+
+  entries.map(entry => {
+    if entry.kind is not :playable { return none }
+    key = key_of(entry)
+    by_path.get(entry.path) else if spellings.get(key) == 1 { by_key.get(key) } else { none }
+  })
+}
+
 // The slashes keep a space at either end from being trimmed, since " a.wav" isn't a.wav on any
 // disk.
 fn key_of(entry: Entry) -> Text { file_key("./{entry.path}/") }
@@ -156,7 +183,7 @@ fn key_of(entry: Entry) -> Text { file_key("./{entry.path}/") }
 pub spec fn Pickup.is_of(self, cues: [Cue], log: [Take], entries: [Entry]) -> Bool {
   @keeps_the_log(log)
     and @notices_missing_files(entries)
-    and (every entry in entries { entry.kind is not :unplayable or @unplayable.has(entry.path) })
+    and @entries == entries
     and @finds_only_named_takes(cues, log, entries)
     and @knows_used_numbers(log, entries)
     and have_own_codes(cues)

@@ -66,16 +66,10 @@ pub proof fn copies_stay_out(made: Tables, cues: [Cue], log: [Take], takes: [Tak
 }
 
 // So long as its names are clear, a map still plays the right takes without its folders.
-pub proof fn flat_map_keeps_them(
-  flat: Rows,
-  made: Tables,
-  cues: [Cue],
-  takes: [Take],
-  unplayable: [Text],
-) {
+pub proof fn flat_map_keeps_them(flat: Rows, made: Tables, cues: [Cue], takes: [Take]) {
   require plays_only_the_right_take(made, cues, takes)
   require flat_map.is_flat_copy(flat, made.audio_map)
-  require flat_map.has_clear_names(made.audio_map, takes, unplayable)
+  require flat_map.has_clear_names(made.audio_map, takes)
   claim plays_the_right_take_by_name(flat, cues, takes)
 }
 
