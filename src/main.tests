@@ -168,6 +168,35 @@ test "a decimal point counts, and so does the full stop of a German ordinal" wit
   })
 }
 
+// Returns the lines that are still to record. Each has a language, its text and an approved take's.
+fn listed_of(pairs: [(Str, Str, Str)]) -> List<Text> {
+  var lines = List<List<Text>>(), log = List<List<Text>>(), voices = Set<List<Text>>()
+  for at, (language, line, recorded) in pairs {
+    lines.push(["{at}", "Owl", language, "", line])
+    log.push(["{at}.wav", "approved", "Owl", language, "", recorded])
+    _ = voices.add(["Owl", language, "Ann"])
+  }
+
+  write_file("script", sheet(script_header, lines))
+  write_file("takes", sheet(log_header, log))
+  write_file("cast", sheet("character,language,actor\n", voices.keys()))
+  expect run_command(command).exit_code == 0
+  saved_rows("record-ann.csv").map(row => csv.unescape_formula(row[5]))
+}
+
+test "dots beside a digit are an ellipsis, and not an ordinal or a decimal point" with scenarios {
+  with_tool(() => {
+    listed = listed_of([
+      ("de", "1... 2... 3...", "1. 2. 3."),
+      ("de", "Zähle bis 3..", "Zähle bis 3…"),
+      ("en", "The answer is...5!", "The answer is .5"),
+      ("en", "3...2...1...Go!", "3... 2... 1... Go!"),
+      ("en", "And....4!", "And 4!"),
+    ])
+    expect listed == ["1... 2... 3...", "The answer is...5!"]
+  })
+}
+
 test "a script that's too large is refused by its row, and leaves the old plan" with scenarios {
   (rows, row) = each(
     (`sum,Owl,en,,{n} plus {n#2} plus {n#3} is {n#4}`, 2),
@@ -527,6 +556,23 @@ test "delivered takes keep their words when the script changes" with scenarios {
     }
 
     expect read_file("plan/new-takes.csv") is none and read_file("plan/unknown-files.csv") is none
+  })
+}
+
+test "an ellipsis of dots is left out of a clip's code" with scenarios {
+  with_tool(() => {
+    write_file("script", script_header + "hi,Owl,en,,Hello...\ngo,Owl,en,,3...2...1...Go!")
+    write_file("takes", log_header)
+    deliver([
+      "ann-d42bac21880122d4-1.wav",
+      "ann-382b5881db9af1a7-1.wav",
+      "ann-1909119f6bf61f81-1.wav",
+      "ann-1909119f6bf61f81-2.wav",
+    ])
+    expect run_command(with_audio) == CommandResult {
+      stdout: "2 clips needed: 2 reused, 0 to record\n  Ann: 0\n1 take unused\n"
+        + "Audio: 3 found, 0 missing, 1 unknown\n",
+    }
   })
 }
 
