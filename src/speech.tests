@@ -172,6 +172,18 @@ test "two signs sound alike exactly where a listener would hear the same" {
   }
 }
 
+test "any run of full stops sounds like an ellipsis, whatever is around it" {
+  language = each("en", "de")
+  (left, right) = (each(Neighbor.all), each(Neighbor.all))
+  dots = ".".repeat(each(2..=5))
+  expect sound_alike(
+    "say {left.before}{dots}{right.after}",
+    "say {left.before}…{right.after}",
+    language,
+  )
+  expect not sound_alike("[1{dots}5|range]", "[1…5|range]", language)
+}
+
 test "of all the codes, just five ignore the full stop after a number" {
   ending = each("", "-mx", "_br")
   letters = "abcdefghijklmnopqrstuvwxyz".char_list()
