@@ -24,9 +24,10 @@
 - An unreviewed row counts as rejected, in every report, if a rejected row has its code and number, whatever words that row has, and even if its file is gone.
 - A recast character's old takes are reused until they're marked as rejected.
 - Spacing, a word's opening capital and sentence punctuation don't change the spoken words, so "Well done!" fits "Well done.", "Polish" fits "polish" and "Sí, ¿vienes?" fits "¿Sí, vienes?", unless a mark tells them apart. A question mark counts.
-- The punctuation that's ignored is full stops, commas, exclamation marks, ¿, ellipses, long dashes and double quotes. Any other sign counts, so "c-a-t" isn't "cat". So does a full stop directly before a digit, a comma or a long dash with a digit directly on each side, and anything in a mark.
+- The punctuation that's ignored is full stops, commas, exclamation marks, ¿, ellipses, long dashes and double quotes. Any other sign counts, so "c-a-t" isn't "cat". So does a lone full stop directly before a digit, a comma or a long dash with a digit directly on each side, and anything in a mark.
+- Outside a mark, two or more full stops in a row are an ellipsis, even beside a digit.
 - A digit inside a mark doesn't make a sign outside it count. So `[6|six]"` fits `[6|six]`, and in English `3.[5|five]` fits `3, [5|five]`, unless the sign is put in the mark.
-- A full stop after a digit counts too, since the German "3." is "third", except under the codes en, es, fr, it and pt, alone or as in es-MX or es_MX. Under a name such as "English" it counts.
+- A lone full stop after a digit counts too, since the German "3." is "third", except under the codes en, es, fr, it and pt, alone or as in es-MX or es_MX. Under a name such as "English" it counts.
 - `"` or `”` counts directly after a digit, even where it closes a quotation, and those two match each other.
 - Outside a mark, a capital is ignored only if it opens a word and a small letter follows it. So "A" isn't "a", and "US" isn't "us". In a mark, the spelling's case is ignored, but the pronunciation's counts.
 - I is the capital of ı in the languages tr, az, kk and tt, and of i in "English" and under any other two-letter code, alone or as in es-MX. Under any other name it matches only I.

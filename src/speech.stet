@@ -90,6 +90,7 @@ fn without_pauses(text: Str, language: Str) -> Text {
     follows_digit = chars.get(at - 1) is some(previous) and unicode.is_digit(previous)
     precedes_digit = chars.get(at + 1) is some(next) and unicode.is_digit(next)
     match char {
+      '.' if chars.get(at - 1) == '.' or chars.get(at + 1) == '.' => spaced.push(' ')  // as for …
       '.' if precedes_digit or (follows_digit and may_dot_ordinals(language)) => spaced.push('.')
       ',' if follows_digit and precedes_digit => spaced.push(',')
       '—' if follows_digit and precedes_digit => spaced.push_char('—')  // "1—5" is "one to five".
