@@ -197,6 +197,17 @@ test "dots beside a digit are an ellipsis, and not an ordinal or a decimal point
   })
 }
 
+test "a full-width comma between digits matches only itself" with scenarios {
+  with_tool(() => {
+    listed = listed_of([
+      ("ja", "１００，２００", "１００、２００"),
+      ("ja", "1，200", "1,200"),
+      ("ja", "３，０００！", "３，０００"),
+    ])
+    expect listed == ["１００，２００", "1，200"]
+  })
+}
+
 test "a script that's too large is refused by its row, and leaves the old plan" with scenarios {
   (rows, row) = each(
     (`sum,Owl,en,,{n} plus {n#2} plus {n#3} is {n#4}`, 2),
