@@ -144,6 +144,7 @@ table Neighbor | before: Str | after: Str | is_digit: Bool {
   letter       | "a"         | "b"        | false
   digit        | "1"         | "5"        | true
   arabic_digit | "١"         | "٥"        | true
+  wide_digit   | "１"        | "５"       | true
   spaced_digit | "1 "        | " 5"       | false
   marked_digit | "[1|one]"   | "[5|five]" | false
 }
@@ -153,6 +154,7 @@ table heard(sign: Char, follows_digit: Bool, precedes_digit: Bool, may_be_ordina
   '.'        | _    | true | _    => "point"
   '.'        | true | _    | true => "th"
   ','        | true | true | _    => "thousand"
+  '，'       | true | true | _    => "full-width separator"
   '—'        | true | true | _    => "to"
   '"' or '”' | true | _    | _    => "inches"
   _          | _    | _    | _    => ""
