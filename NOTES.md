@@ -24,7 +24,7 @@
 - An unreviewed row counts as rejected, in every report, if a rejected row has its code and number, whatever words that row has, and even if its file is gone.
 - A recast character's old takes are reused until they're marked as rejected.
 - Spacing, a word's opening capital and sentence punctuation don't change the spoken words, so "Well done!" fits "Well done.", "Polish" fits "polish" and "Sí, ¿vienes?" fits "¿Sí, vienes?", unless a mark tells them apart. A question mark counts.
-- The punctuation that's ignored is full stops, commas, exclamation marks, ¿, ellipses, long dashes and double quotes. Any other sign counts, so "c-a-t" isn't "cat". So does a lone full stop directly before a digit, a comma or a long dash with a digit directly on each side, and anything in a mark.
+- The punctuation that's ignored is full stops, commas, exclamation marks, ¿, ellipses, long dashes and double quotes. Any other sign counts, so "c-a-t" isn't "cat". So does a lone full stop directly before a digit, a comma or a long dash with a digit directly on each side, and anything in a mark. Between digits, `,` and `，` each match only themselves, and `、` is still ignored.
 - Outside a mark, two or more full stops in a row are an ellipsis, even beside a digit.
 - A digit inside a mark doesn't make a sign outside it count. So `[6|six]"` fits `[6|six]`, and in English `3.[5|five]` fits `3, [5|five]`, unless the sign is put in the mark.
 - A lone full stop after a digit counts too, since the German "3." is "third", except under the codes en, es, fr, it and pt, alone or as in es-MX or es_MX. Under a name such as "English" it counts.

@@ -92,7 +92,7 @@ fn without_pauses(text: Str, language: Str) -> Text {
     match char {
       '.' if chars.get(at - 1) == '.' or chars.get(at + 1) == '.' => spaced.push(' ')  // as for …
       '.' if precedes_digit or (follows_digit and may_dot_ordinals(language)) => spaced.push('.')
-      ',' if follows_digit and precedes_digit => spaced.push(',')
+      ',' | '，' if follows_digit and precedes_digit => spaced.push_char(char)
       '—' if follows_digit and precedes_digit => spaced.push_char('—')  // "1—5" is "one to five".
       '"' | '”' if follows_digit => spaced.add(`" `)  // 6" is "six inches", and ends the word.
       '.' | ',' | '!' | '¡' | '¿' | '…' | '—' | '。' | '、' | '，' | '！' => spaced.push(' ')
