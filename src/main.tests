@@ -208,6 +208,20 @@ test "a full-width comma between digits matches only itself" with scenarios {
   })
 }
 
+test "punctuation alone doesn't have a line recorded again" with scenarios {
+  with_tool(() => {
+    listed = listed_of([
+      ("hi", "शाबाश।", "शाबाश!"),
+      ("ar", "مرحبا، صديقي", "مرحبا صديقي"),
+      ("ar", "1،5", "1، 5"),
+      ("en", "Say 'Hello!'", "Say 'Hello'."),
+      ("en", "(Well done!)", "(Well done)"),
+      ("en", "Well,'tis late", "Well 'tis late"),
+    ])
+    expect listed == ["1،5"]
+  })
+}
+
 test "a script that's too large is refused by its row, and leaves the old plan" with scenarios {
   (rows, row) = each(
     (`sum,Owl,en,,{n} plus {n#2} plus {n#3} is {n#4}`, 2),
