@@ -130,8 +130,9 @@ test "any text is refused, or keeps a pronunciation for each mark" (text: Text) 
   expect speech.pronunciations.size == speech.words.count("]")
 }
 
+const ignored = `.,!¡¿…—。、，！।،"“”„«»`
+
 test "only the punctuation that NOTES.md names is ignored" {
-  ignored = `.,!¡¿…—。、，！"“”„«»`
   kept = `?？#$%&'()*+-/:;<=>@\^_~’‘–·×÷€`
   for sign in ignored.chars { expect sound_alike("one{sign} two", "one two") }
   for sign in kept.chars { expect not sound_alike("one{sign} two", "one two") }
@@ -155,6 +156,7 @@ table heard(sign: Char, follows_digit: Bool, precedes_digit: Bool, may_be_ordina
   '.'        | true | _    | true => "th"
   ','        | true | true | _    => "thousand"
   '，'       | true | true | _    => "full-width separator"
+  '،'        | true | true | _    => "Arabic separator"
   '—'        | true | true | _    => "to"
   '"' or '”' | true | _    | _    => "inches"
   _          | _    | _    | _    => ""
@@ -163,7 +165,7 @@ table heard(sign: Char, follows_digit: Bool, precedes_digit: Bool, may_be_ordina
 test "two signs sound alike exactly where a listener would hear the same" {
   (language, may_be_ordinal) = each(("en", false), ("de", true), ("english", true))
   (left, right) = (each(Neighbor.all), each(Neighbor.all))
-  signs = ` .,!¡¿…—。、，！"“”„«»`
+  signs = " {ignored}"
   for first in signs.chars {
     for second in signs.chars {
       texts = [first, second].map(sign => "say {left.before}{sign}{right.after}")
@@ -184,6 +186,49 @@ test "any run of full stops sounds like an ellipsis, whatever is around it" {
     language,
   )
   expect not sound_alike("[1{dots}5|range]", "[1…5|range]", language)
+}
+
+// What stands after a ' or a ).
+table Sequel  | text: Str   | ends_word: Bool {
+  nothing     | ""          | true
+  next_word   | " now"      | true
+  full_stop   | "."         | true
+  dash        | "—now"      | true
+  question    | "?Yes"      | true
+  bracket     | ")"         | true
+  semicolon   | "; now"     | true
+  spaced_mark | " [a|name]" | true
+  letters     | "tis"       | false
+  digits      | "90s"       | false
+  fraction    | ".5"        | false
+  ending      | "-ing'"     | false
+  symbol      | "+'"        | false
+  mark        | "[a|name]"  | false
+}
+
+test "ignored signs are nothing before a ' or ) that ends a word, and a space before any other" {
+  (start, closer, sequel) =
+    (each("say (hi", "say '[a|name]"), each("'", "’", ")"), each(Sequel.all))
+  plain = "{start}{if sequel.ends_word { "" } else { " " }}{closer}{sequel.text}"
+  for first in ignored.chars {
+    expect sound_alike("{start}{first}{closer}{sequel.text}", plain)
+    for second in ignored.chars {
+      expect sound_alike("{start}{first}{second}{closer}{sequel.text}", plain)
+    }
+  }
+}
+
+test "a gap that no ignored sign made stays in the words, and so does one before an opening quote" {
+  (text, words) = each(
+    ("(bravo )", "(bravo )"),
+    ("(bravo !)", "(bravo )"),
+    ("(bravo! )", "(bravo )"),
+    ("(ready?!)", "(ready ? )"),
+    (`(6")`, `(6" )`),
+    ("hi!; bye", "hi ; bye"),
+    ("di,'¡hola", "di ' hola"),
+  )
+  expect Speech.read(text, "en").words == words
 }
 
 test "of all the codes, just five ignore the full stop after a number" {
