@@ -1,5 +1,8 @@
 # Notes
 
+## Open questions
+- **Should the French `(Bravo !)` fit `(Bravo)`?** It doesn't. The `!` leaves no gap, but the space that's typed before it does, as in `(Bravo )`. Dropping that space too would change those clips' codes.
+
 ## Rules that must always hold
 1. A child never hears the wrong clip: a reused take has the line's spoken words, character, language and delivery.
 2. A letter's name never stands in for its sound: a reused take has the same marked pronunciations, on the same words.
@@ -24,8 +27,9 @@
 - An unreviewed row counts as rejected, in every report, if a rejected row has its code and number, whatever words that row has, and even if its file is gone.
 - A recast character's old takes are reused until they're marked as rejected.
 - Spacing, a word's opening capital and sentence punctuation don't change the spoken words, so "Well done!" fits "Well done.", "Polish" fits "polish" and "Sí, ¿vienes?" fits "¿Sí, vienes?", unless a mark tells them apart. A question mark counts.
-- The punctuation that's ignored is full stops, commas, exclamation marks, ¿, ellipses, long dashes and double quotes. Any other sign counts, so "c-a-t" isn't "cat". So does a lone full stop directly before a digit, a comma or a long dash with a digit directly on each side, and anything in a mark. Between digits, `,` and `，` each match only themselves, and `、` is still ignored.
+- The punctuation that's ignored is full stops, commas, exclamation marks, ¿, ellipses, long dashes and double quotes. Any other sign counts, so "c-a-t" isn't "cat". So does a lone full stop directly before a digit, a comma or a long dash with a digit directly on each side, and anything in a mark. Hindi's `।` is ignored like `!`. Between digits, `,`, `，` and Arabic's `،` each match only themselves, and `、` is still ignored.
 - Outside a mark, two or more full stops in a row are an ellipsis, even beside a digit.
+- An ignored sign counts as a space, but leaves no gap directly before a `'`, `’` or `)` that ends a word. One ends a word if only punctuation stands between it and the next space, ignored sign or question mark, or the text's end. A `'` directly before ¡ or ¿ doesn't. So `Say 'Hello!';` fits `Say 'Hello';`, and `Well,'tis` fits `Well 'tis`.
 - A digit inside a mark doesn't make a sign outside it count. So `[6|six]"` fits `[6|six]`, and in English `3.[5|five]` fits `3, [5|five]`, unless the sign is put in the mark.
 - A lone full stop after a digit counts too, since the German "3." is "third", except under the codes en, es, fr, it and pt, alone or as in es-MX or es_MX. Under a name such as "English" it counts.
 - `"` or `”` counts directly after a digit, even where it closes a quotation, and those two match each other.

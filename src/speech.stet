@@ -35,7 +35,8 @@ pub fn Speech.read(written: Str, language: Str) -> Speech {
 
   text = unicode.nfc(written)
   var bracketed = "", pronunciations = List<Text>()
-  for index, piece in text.split('[').list() {
+  pieces = text.split('[').list()
+  for index, piece in pieces {
     invariant pronunciations.size == max(index - 1, 0)
 
     var plain = piece
@@ -48,7 +49,7 @@ pub fn Speech.read(written: Str, language: Str) -> Speech {
     }
 
     if plain.has(']') or plain.has('|') { fail SpeechError.bad_mark }
-    bracketed.add(without_pauses(plain, language))
+    bracketed.add(without_pauses(plain, language, precedes_mark: index < pieces.size - 1))
   }
 
   words = unicode.words(bracketed).map(word => without_opening_capital(word, language))
@@ -81,29 +82,59 @@ fn read_mark(mark: Str) -> (Str, Str)? {
   (spelling, pronunciation)
 }
 
-// Turns unspoken punctuation into spaces. Any sign that isn't named here is kept, as it may change
-// what's said: "c-a-t", "/a/", "2 + 2", "6 : 2", or the semicolon that ends a Greek question.
-fn without_pauses(text: Str, language: Str) -> Text {
+// Turns unspoken punctuation into spaces, except that 'Hello!' becomes 'Hello'.
+fn without_pauses(text: Str, language: Str, precedes_mark: Bool) -> Text {
   chars = text.char_list()
-  var spaced = ""
+  var spaced = "", follows_pause = false
   for at, char in chars {
-    follows_digit = chars.get(at - 1) is some(previous) and unicode.is_digit(previous)
-    precedes_digit = chars.get(at + 1) is some(next) and unicode.is_digit(next)
+    if is_ignored(chars, at, language) {
+      follows_pause = true
+      continue
+    }
+
+    if follows_pause and not closes_word(chars, at, language, precedes_mark) { spaced.push(' ') }
+    follows_pause = false
     match char {
-      '.' if chars.get(at - 1) == '.' or chars.get(at + 1) == '.' => spaced.push(' ')  // as for …
-      '.' if precedes_digit or (follows_digit and may_dot_ordinals(language)) => spaced.push('.')
-      ',' | '，' if follows_digit and precedes_digit => spaced.push_char(char)
-      '—' if follows_digit and precedes_digit => spaced.push_char('—')  // "1—5" is "one to five".
-      '"' | '”' if follows_digit => spaced.add(`" `)  // 6" is "six inches", and ends the word.
-      '.' | ',' | '!' | '¡' | '¿' | '…' | '—' | '。' | '、' | '，' | '！' => spaced.push(' ')
-      '"' | '“' | '”' | '„' | '«' | '»' => spaced.push(' ')
+      '"' | '”' => spaced.add(`" `)  // An inch mark ends the word.
       '?' | '？' => spaced.add(" ? ")
       '’' => spaced.push('\'')
       else => spaced.push_char(char)
     }
   }
 
+  if follows_pause { spaced.push(' ') }
   spaced
+}
+
+// Any sign that isn't named here counts, as it may change what's said: "c-a-t", "/a/", "2 + 2",
+// "6 : 2", or the semicolon that ends a Greek question.
+fn is_ignored(chars: [Char], at: Size, language: Str) -> Bool {
+  (before, after) = (chars.get(at - 1), chars.get(at + 1))
+  follows_digit = before is some(previous) and unicode.is_digit(previous)
+  precedes_digit = after is some(next) and unicode.is_digit(next)
+  match chars[at] {
+    '.' if before == '.' or after == '.' => true  // It's part of an ellipsis.
+    '.' => not (precedes_digit or (follows_digit and may_dot_ordinals(language)))
+    ',' | '，' | '،' => not (follows_digit and precedes_digit)
+    '—' => not (follows_digit and precedes_digit)  // "1—5" is "one to five".
+    '"' | '”' => not follows_digit                 // 6" is "six inches".
+    '!' | '¡' | '¿' | '…' | '。' | '、' | '！' | '।' | '“' | '„' | '«' | '»' => true
+    else => false
+  }
+}
+
+// Whether there's a ' or a ) here, with nothing but punctuation after it in its word.
+fn closes_word(chars: [Char], at: Size, language: Str, precedes_mark: Bool) -> Bool {
+  if chars[at] is not '\'' | '’' | ')' { return false }
+  if chars[at..] is ['\'', '¡' | '¿', ..] { return false }  // This quote opens '¡Hola!'.
+
+  for later in at + 1..chars.size {
+    next = chars[later]
+    if next.is_space() or next is '?' | '？' or is_ignored(chars, later, language) { return true }
+    if not unicode.category(next).label.starts_with("P") { return false }
+  }
+
+  not precedes_mark
 }
 
 // In German, "3." is "third". So it may be in any language but these.
