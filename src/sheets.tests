@@ -69,6 +69,14 @@ test "a text that's typed without quotes is read whole or refused" (
   }
 }
 
+test "a note that opens with a space is refused, with advice that fits a quoted text" {
+  expect texts_in("id,text,notes\n1,\"Well done, Sam!\", smile here") fails Invalid {
+    problems: [
+      "row 2: the cell after the text opens with a space: quotes only help if that cell is the rest of the text, so put both in one pair if it is, or else drop that space",
+    ],
+  }
+}
+
 test "other spaces around a cell aren't taken for a stray comma" {
   row = each("1, Hi, fine", "1,Hi, ", "1,Hi ,fine ")
   expect texts_in("id,text,notes\n{row}") == ["Hi"]
