@@ -87,8 +87,7 @@ fn separator_of(text: Str, columns: [Str]) -> csv.Separator {
   best
 }
 
-const split_text_advice =
-  "the cell after the text opens with a space: put the whole text in quotes, or drop that space"
+const split_text_advice = "the cell after the text opens with a space: quotes only help if that cell is the rest of the text, so put both in one pair if it is, or else drop that space"
 
 // A row that's typed as `…,Well done, Sam!` has the right number of cells if it leaves out an empty
 // last one. Only the space gives it away, and not even that if the text has one before it too.

@@ -97,7 +97,7 @@ test "nor does it if the rest of the text lands in the column for lines" {
   header = "file,status,character,language,delivery,text,lines\n"
   expect read(header + "a.wav,approved,Owl,en,,Well done, Sam!") fails Invalid {
     problems: [
-      "row 2: the cell after the text opens with a space: put the whole text in quotes, or drop that space",
+      "row 2: the cell after the text opens with a space: quotes only help if that cell is the rest of the text, so put both in one pair if it is, or else drop that space",
     ],
   }
 }
