@@ -51,7 +51,8 @@ run '0 found, 0 missing, 0 unknown'
 for target in .empty nowhere 001.wav ../es ../../cast.csv; do
   rm audio/en/001.wav
   ln -s "$target" audio/en/001.wav
-  run '0 found, 1 missing, 0 unknown'
+  run '0 found, 1 missing, 0 unknown' 2> errors
+  [ ! -s errors ]
 done
 
 # The folder itself may be a link, and may hold the reports.
