@@ -52,7 +52,8 @@
 
 With `--audio`:
 - The folder is read after the sheets. A logged path is absolute if it opens with either slash, or with a drive as in `C:\`. One that leaves the folder and comes back is a mistake too, even in a rejected row.
-- A link is only followed to a file in DIR. A take that's logged through any other link is missing, and its clip is listed again.
+- A link is only followed to a file in DIR. A take that's logged through any other link is missing, and its clip is listed again. Nothing is printed about it.
+- An absolute link is followed if it starts with DIR's real path, or with DIR as it was given if that's absolute. One that gets there through a link outside DIR has left and come back.
 - A take is missing if its path leads to a folder, or has a name that opens with a dot.
 - If several files have one path as the log compares them, such as A.wav and a.wav, the one that's spelled as in the log decides whether the take is missing. Failing that, it's missing if any of them is empty. If they aren't logged, only the first can be found, and the others are unknown.
 - A name has a code and number if it ends in `CODE-N`, a dot and any extension of ASCII letters and digits, in any case. So a logged CODE-1.mp3 speaks for an unlogged CODE-1.wav, and CODE-3.ogg uses up its number. Only .wav files are found or unknown, and two rows of the log are two takes.

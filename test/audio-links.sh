@@ -31,9 +31,11 @@ link() {
 }
 
 for top in .. ./../ "$here/audio" "$here/.//audio" "$here/alias"; do
-  link reused "$top/es/a.wav" "$top/en/../es/a.wav" "$top/down/../../es/a.wav" "$top/down/top/es/a.wav"
+  link reused "$top/es/a.wav" "$top/en/../es/a.wav" "$top/down/../../es/a.wav" \
+    "$top/down/top/es/a.wav"
   link listed "$top" "$top/.." "$top/../a.wav" "$top/../nowhere" "$top/../audio/es/a.wav" \
-    "$top/up/a.wav" "$top/away/a.wav" "$top/down/top/../a.wav" "$top/es/a.wav/" "$top/es/nowhere"
+    "$top/up/a.wav" "$top/away/a.wav" "$top/down/top/../a.wav" "$top/es/nowhere" \
+    "$top/es/a.wav/" "$top/es/a.wav/b.wav"
 done
 link listed / /dev/null "$here/a.wav" "$here/audio2/a.wav" "$here/cast.csv"
 link listed "$((count + 2)).wav"
