@@ -91,9 +91,15 @@ Rename one of the files, and change its row in the log:
 
 With `--audio`, the app's build may copy any file in the audio folder, outside hidden and linked folders. So even an unlogged backup of a logged take stops the run. It's enough to move a file that the map doesn't use out of the audio folder, or into a hidden one such as .old.
 
+## Limits
+- Some texts that sound the same don't match, so the line is recorded again. `2+2` isn't `2 + 2`, `'Hello'` isn't `'hello'`, and `Ọ̀rẹ́` isn't `ọ̀rẹ́`.
+- Some that sound different do match. `2½"` fits `2½`, `1 1/2` fits `1, 1/2`, and `—5` fits `5`. So a sign that changes what's said needs a mark, as in `[—5|minus five]`.
+- A text typed as `'-ing' is an ending` loses its first `'`, unless that's doubled.
+- A link that leaves the audio folder and comes back may count as missing. That includes an absolute one that reaches the folder through another link.
+
 ## What's proved and what's tested
 **The reports' rows** are proved to keep these rules, whatever lines, takes and cast were read. The rules are stated in src/rules.stet.
-- The map plays only a logged or found take that isn't rejected or missing, and that has the line's character, language, delivery and words. Which texts count as the same words is only tested, and REVIEWS.md has cases where that's wrong.
+- The map plays only a logged or found take that isn't rejected or missing, and that has the line's character, language, delivery and words. Which texts count as the same words is only tested, and has the limits above.
 - That take's text and the line's have the same pronunciations written in their marks, in the same order. So `[a|name]` never stands in for `[a|sound]`.
 - An unreviewed take is never played if the log rejects its code and number. In these rules it counts as rejected.
 - Of the takes that fit, the map has the last approved one, or else the last unreviewed one.
@@ -127,7 +133,7 @@ These rules know a take by its path, and not by its sound. So a copy of a reject
 - Reading the sheets, which includes that no row is skipped, which file is which sheet, which cell is in which column and who is cast as whom, and filling in templates. Only the number of a template's fillings is proved.
 - Refusing just the rows that would pass the limit, and doing so before they're expanded.
 - Working out a text's words: which punctuation and capitals are ignored, and which letters a mark is on. That a Turkish `[I|name]` isn't `[i|name]` is part of this.
-- Listing the audio folder, which includes which files are empty, comparing paths, and refusing one that leads out.
+- Listing the audio folder, which includes which files are empty, where links lead, comparing paths, and refusing one that leads out.
 - Working out a code, writing a name and reading one back. Across runs, two clips could only share a code by a clash in 64 bits of SHA-256, which isn't checked.
 - That every take that should be found is found, and in order, that a take whose file is there isn't called missing, and that a name has the very next number.
 - That `--flat` counts A.wav and a.wav as one name but two files, refuses a path that doesn't end in a name, and refuses nothing else.

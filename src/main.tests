@@ -222,6 +222,21 @@ test "punctuation alone doesn't have a line recorded again" with scenarios {
   })
 }
 
+test "README.md's limits on comparing texts hold" with scenarios {
+  with_tool(() => {
+    listed = listed_of([
+      ("en", "2+2", "2 + 2"),
+      ("en", "'Hello'", "'hello'"),
+      ("en", `2½"`, "2½"),
+      ("en", "1 1/2", "1, 1/2"),
+      ("en", "—5", "5"),
+      ("en", "[—5|minus five]", "5"),
+      ("yo", "Ọ̀rẹ́", "ọ̀rẹ́"),
+    ])
+    expect listed == ["2+2", "'Hello'", "[—5|minus five]", "Ọ̀rẹ́"]
+  })
+}
+
 test "a script that's too large is refused by its row, and leaves the old plan" with scenarios {
   (rows, row) = each(
     (`sum,Owl,en,,{n} plus {n#2} plus {n#3} is {n#4}`, 2),

@@ -38,6 +38,7 @@ test "another column's heading doesn't change how a sheet is read" (signs: List<
 }
 
 expect texts_in("id,text\n1,'-ing\n2,'Tis\n") == ["-ing", "'Tis"]
+expect texts_in("id,text\n1,'-ing' is\n2,''-ing' is\n") == ["-ing' is", "'-ing' is"]
 expect texts_in("id,text\n").is_empty()
 expect texts_in("id,txet\n") fails Invalid { problems: [`the header has no "text" column`] }
 
