@@ -47,6 +47,7 @@ pub fn read(text: Str, has_audio_folder: Bool = false) -> List<Take> {
     takes.push(Take { file, status, clip: sheets.read_clip(wording), wording })
   })
 
+  prove takes.all_distinct(logged => logged.file)
   reject_copies(takes)
 }
 
@@ -63,6 +64,10 @@ fn reject_copies(take log: List<Take>) -> List<Take> {
     } else {
       result[at] == written
     }
+  }
+
+  claim if (old log).all_distinct(logged => logged.file) {
+    result.all_distinct(logged => logged.file)
   }
 
   rejected = rejected_tags(log)
