@@ -232,8 +232,9 @@ test "README.md's limits on comparing texts hold" with scenarios {
       ("en", "—5", "5"),
       ("en", "[—5|minus five]", "5"),
       ("yo", "Ọ̀rẹ́", "ọ̀rẹ́"),
+      ("fr", "(Bravo !)", "(Bravo)"),
     ])
-    expect listed == ["2+2", "'Hello'", "[—5|minus five]", "Ọ̀rẹ́"]
+    expect listed == ["2+2", "'Hello'", "[—5|minus five]", "(Bravo !)", "Ọ̀rẹ́"]
   })
 }
 

@@ -1,4 +1,4 @@
-// Rules 1 to 6, 10, 12 and 15 in NOTES.md, stated of the reports' rows and the texts that were
+// Rules 1 to 6, 9 and 10 in NOTES.md, stated of the reports' rows and the texts that were
 // written. The plan in between doesn't appear in them.
 import ./audio_folder { Entry }
 import ./cast { Cast }
@@ -161,7 +161,7 @@ spec fn tells_unused_from_played(tables: Tables, takes: [Take]) -> Bool {
     }
 }
 
-// Rule 15. The map only has a code and number that the log rejects if that very file is approved.
+// Rule 3. The map only has a code and number that the log rejects if that very file is approved.
 // Any file that isn't logged has a code and number that the log doesn't have at all.
 pub spec fn plays_no_rejected_copy(tables: Tables, log: [Take]) -> Bool {
   every row in tables.audio_map {
@@ -181,7 +181,7 @@ spec fn has_unlogged_tag(file: Str, log: [Take]) -> Bool {
     and every logged in log { tag_of(logged.file) returns _ and tag_of(logged.file) != tag }
 }
 
-// Rule 12. Each file in the map was seen in the audio folder, and wasn't empty.
+// Rule 10. Each file in the map was seen in the audio folder, and wasn't empty.
 pub spec fn plays_only_what_is_there(tables: Tables, entries: [Entry]) -> Bool {
   every row in tables.audio_map { row.size == 8 and is_there(row[2], entries) }
 }
@@ -203,7 +203,7 @@ spec fn plays_the_right_take_by_name(flat: Rows, cues: [Cue], takes: [Take]) -> 
   }
 }
 
-// Rule 10. Each row's name has its clip's code, and a number that nothing has with that code.
+// Rule 9. Each row's name has its clip's code, and a number that nothing has with that code.
 pub spec fn offers_only_new_names(
   tables: Tables,
   cues: [Cue],
