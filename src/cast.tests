@@ -1,6 +1,7 @@
 import ./sheets { Invalid }
+import ./test_helpers/headers
 
-fn cast_of(rows: Str) -> Cast { Cast.read("character,language,actor\n{rows}") }
+fn cast_of(rows: Str) -> Cast { Cast.read(headers.cast + rows) }
 
 test "an actor may have several roles, and a character an actor for each language" {
   cast = cast_of("Owl,en,Ann Lee\nFox,en,ANN LEE\nOwl,es,Inés")

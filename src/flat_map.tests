@@ -1,4 +1,5 @@
 import ./take_log
+import ./test_helpers/headers
 
 expect name_of("en/day 1/Hello.wav") == "Hello.wav"
 expect name_of(`Day2\Bye.MP3`) == "Bye.MP3"
@@ -13,8 +14,7 @@ test "a name is all that follows the last slash or backslash" (folders: Text, te
 
 // Checks a log of which only the first take is in the map.
 fn check(played: Str, other_rows: Str = "", files: [Str] = []) {
-  header = "file,status,character,language,delivery,text"
-  takes = take_log.read("{header}\n{played},approved,Owl,en,,[a|name]\n{other_rows}")
+  takes = take_log.read(headers.log + "{played},approved,Owl,en,,[a|name]\n{other_rows}")
   check_names([["a", "", played]], takes, files.map(path => Entry { path, kind: :playable }))
 }
 
@@ -58,7 +58,7 @@ test "one row doesn't vouch for two files that differ in case" {
 }
 
 test "a folder may have a name that's in the map" {
-  takes = take_log.read("file,status,character,language,delivery,text\na/a,approved,Owl,en,,Hi")
+  takes = take_log.read(headers.log + "a/a,approved,Owl,en,,Hi")
   entries = [Entry { path: "a", kind: :folder }, Entry { path: "a/a", kind: :playable }]
   check_names([["a", "", "a/a"]], takes, entries)
 }

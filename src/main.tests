@@ -6,28 +6,26 @@ import server/scenarios {
   write_file,
 }
 import ./model { Model }
+import ./test_helpers/codes
+import ./test_helpers/headers
 
-const script_header = "line,character,language,delivery,text\n"
-const log_header = "file,status,character,language,delivery,text\n"
-const list_header = "\u{feff}file,status,character,language,delivery,text,lines\n"
-const named_list_header = "\u{feff}file,status,character,language,delivery,text,lines,save as,why\n"
 const command = "--script script --takes takes --cast cast --out plan"
 const after_recasting = "--script rewrite --takes takes --cast recast --out plan"
 
 fn with_tool(scene: fn()) {
   scenarios.run(main, autostart: false, () => {
-    write_file("script", script_header + "hi,Owl,en,,Hello!\nbye,Owl,en,,Bye!")
-    write_file("rewrite", script_header + "hi,Owl,en,,Hi!")
-    write_file("takes", log_header + "1.wav,approved,Owl,en,,Hello")
-    write_file("cast", "character,language,actor\nOwl,en,Ann")
-    write_file("recast", "character,language,actor\nOwl,en,Bo")
+    write_file("script", headers.script + "hi,Owl,en,,Hello!\nbye,Owl,en,,Bye!")
+    write_file("rewrite", headers.script + "hi,Owl,en,,Hi!")
+    write_file("takes", headers.log + "1.wav,approved,Owl,en,,Hello")
+    write_file("cast", headers.cast + "Owl,en,Ann")
+    write_file("recast", headers.cast + "Owl,en,Bo")
     scene()
   })
 }
 
 // Leaves a plan in which Ann has nothing to record, so that a run may remove her list.
 fn finish_anns_list() {
-  write_file("all-takes", log_header + "1.wav,approved,Owl,en,,Hello\n2.wav,approved,Owl,en,,Bye")
+  write_file("all-takes", headers.log + "1.wav,approved,Owl,en,,Hello\n2.wav,approved,Owl,en,,Bye")
   expect run_command("--script script --takes all-takes --cast cast --out plan").exit_code == 0
 }
 
@@ -54,7 +52,7 @@ test "a sheet that's wrong or missing leaves the old plan" with scenarios {
   with_tool(() => {
     expect run_command(command).exit_code == 0
     old_map = read_file("plan/audio-map.csv")
-    write_file("takes", log_header + "1.wav,,Owl,en,,Hello")
+    write_file("takes", headers.log + "1.wav,,Owl,en,,Hello")
     expect run_command(command) == refusal(1, "takes: row 2: the status is blank")
     expect run_command(command + " --lists x") == refusal(2, "x: no such file or folder")
     expect read_file("plan/audio-map.csv") == old_map
@@ -63,8 +61,8 @@ test "a sheet that's wrong or missing leaves the old plan" with scenarios {
 
 test "the first sheet that has mistakes stops the run, and all of them are listed" with scenarios {
   with_tool(() => {
-    write_file("script", script_header + "hi,Owl,en,,\n,Owl,en,,Bye")
-    write_file("takes", log_header + "1.wav,,Owl,en,,Hello")
+    write_file("script", headers.script + "hi,Owl,en,,\n,Owl,en,,Bye")
+    write_file("takes", headers.log + "1.wav,,Owl,en,,Hello")
     expect run_command(command) == refusal(
       1,
       "script: row 2: the text is blank\nstill-to-record: script: row 3: the line is blank",
@@ -75,9 +73,9 @@ test "the first sheet that has mistakes stops the run, and all of them are liste
 
 test "an apostrophe that opens a text is part of it" with scenarios {
   with_tool(() => {
-    write_file("lists", "list,language,item,text\nera,en,90,'90s music")
-    write_file("script", script_header + "play,Owl,en,,Play \{era}\none,Owl,en,,'1' is one")
-    write_file("takes", log_header + "1.wav,approved,Owl,en,,Play '90s music")
+    write_file("lists", headers.word_lists + "era,en,90,'90s music")
+    write_file("script", headers.script + "play,Owl,en,,Play \{era}\none,Owl,en,,'1' is one")
+    write_file("takes", headers.log + "1.wav,approved,Owl,en,,Play '90s music")
     expect run_command(command + " --lists lists") == CommandResult {
       stdout: "2 clips needed: 1 reused, 1 to record\n  Ann: 1\n0 takes unused\n",
     }
@@ -90,7 +88,7 @@ test "inches and ranges aren't given the takes of bare numbers" with scenarios {
   with_tool(() => {
     write_file(
       "script",
-      script_header + """
+      headers.script + """
         range,Owl,en,,Count 1—5
         inches,Owl,en,,"6\"\"\"
         six,Owl,en,,6
@@ -100,7 +98,7 @@ test "inches and ranges aren't given the takes of bare numbers" with scenarios {
     )
     write_file(
       "takes",
-      log_header + """
+      headers.log + """
         1.wav,approved,Owl,en,,"Count 1, 5"
         2.wav,approved,Owl,en,,6
         3.wav,approved,Owl,en,,"Ready, 3 hops."
@@ -117,18 +115,18 @@ test "inches and ranges aren't given the takes of bare numbers" with scenarios {
 
 test "a counting lesson is reused when its full stop becomes an exclamation mark" with scenarios {
   with_tool(() => {
-    write_file("cast", "character,language,actor\nOwl,en,Ann\nOwl,es-MX,Bo")
-    write_file("lists", "list,language,item,text\nn,en,1,1\nn,en,2,2\nn,en,3,3")
+    write_file("cast", headers.cast + "Owl,en,Ann\nOwl,es-MX,Bo")
+    write_file("lists", headers.word_lists + "n,en,1,1\nn,en,2,2\nn,en,3,3")
     write_file(
       "script",
-      script_header + """
+      headers.script + """
         count,Owl,en,,Count to \{n}!
         count,Owl,es-MX,,Cuenta hasta 3. ¡Bien!
         """,
     )
     write_file(
       "takes",
-      log_header + """
+      headers.log + """
         1.wav,approved,Owl,en,,Count to 1.
         2.wav,approved,Owl,en,,Count to 2.
         3.wav,approved,Owl,en,,Count to 3.
@@ -143,10 +141,10 @@ test "a counting lesson is reused when its full stop becomes an exclamation mark
 
 test "a decimal point counts, and so does the full stop of a German ordinal" with scenarios {
   with_tool(() => {
-    write_file("cast", "character,language,actor\nOwl,en,Ann\nOwl,de,Bo")
+    write_file("cast", headers.cast + "Owl,en,Ann\nOwl,de,Bo")
     write_file(
       "script",
-      script_header + """
+      headers.script + """
         half,Owl,en,,Say .5
         more,Owl,en,,Say 3.5
         four,Owl,en,,Count to 4.
@@ -156,7 +154,7 @@ test "a decimal point counts, and so does the full stop of a German ordinal" wit
     )
     write_file(
       "takes",
-      log_header + """
+      headers.log + """
         1.wav,approved,Owl,en,,Say 5
         2.wav,approved,Owl,en,,Say 3. 5
         3.wav,approved,Owl,de,,Die 3.
@@ -177,9 +175,9 @@ fn listed_of(pairs: [(Str, Str, Str)]) -> List<Text> {
     _ = voices.add(["Owl", language, "Ann"])
   }
 
-  write_file("script", sheet(script_header, lines))
-  write_file("takes", sheet(log_header, log))
-  write_file("cast", sheet("character,language,actor\n", voices.keys()))
+  write_file("script", sheet(headers.script, lines))
+  write_file("takes", sheet(headers.log, log))
+  write_file("cast", sheet(headers.cast, voices.keys()))
   expect run_command(command).exit_code == 0
   saved_rows("record-ann.csv").map(row => csv.unescape_formula(row[5]))
 }
@@ -247,8 +245,8 @@ test "a script that's too large is refused by its row, and leaves the old plan" 
     expect run_command(command).exit_code == 0
     old_map = read_file("plan/audio-map.csv")
     numbers = List.filled_by(100, at => "n,en,{at + 1},{at + 1}\n").join("")
-    write_file("lists", "list,language,item,text\n" + numbers)
-    write_file("script", script_header + rows)
+    write_file("lists", headers.word_lists + numbers)
+    write_file("script", headers.script + rows)
     expect run_command(command + " --lists lists") == refusal(
       1,
       "script: row {row}: this row would expand the script to more than 1,000,000 lines",
@@ -265,7 +263,7 @@ test "a wrong option is refused" with scenarios {
 
 test "an actor's name can't control the terminal" with scenarios {
   with_tool(() => {
-    write_file("cast", "character,language,actor\nOwl,en,Ann\u{1b}[2J")
+    write_file("cast", headers.cast + "Owl,en,Ann\u{1b}[2J")
     finished = run_command(command)
     expect finished.stdout.contains("Ann") and not finished.stdout.contains("\u{1b}")
   })
@@ -318,7 +316,7 @@ fn nobodys_list(name: Str) -> CommandResult {
 
 test "a copy of a list stops the run, even if an actor could have its name" with scenarios {
   with_tool(() => {
-    list = list_header + ",,Owl,en,,Good morning!,hi\n"
+    list = headers.list + ",,Owl,en,,Good morning!,hi\n"
     write_file("plan/record-ann-old.csv", list)
     expect run_command(command) == nobodys_list("record-ann-old.csv")
     expect read_file("plan/record-ann-old.csv") == list
@@ -328,9 +326,9 @@ test "a copy of a list stops the run, even if an actor could have its name" with
 
 test "the list of an actor who has left is removed only if it has no rows" with scenarios {
   with_tool(() => {
-    write_file("takes", log_header)
-    write_file("plan/record-ann.csv", list_header + ",,Owl,en,,Good morning!,hi\n")
-    write_file("plan/record-cy.csv", list_header)
+    write_file("takes", headers.log)
+    write_file("plan/record-ann.csv", headers.list + ",,Owl,en,,Good morning!,hi\n")
+    write_file("plan/record-cy.csv", headers.list)
     expect run_command(command) == CommandResult {
       stdout: "2 clips needed: 0 reused, 2 to record\n  Ann: 2\n0 takes unused\n",
     }
@@ -365,8 +363,8 @@ test "a list that has rows only ever gives way to the same actor's new one" (
   fox: Actor,
 ) with scenarios {
   with_tool(() => {
-    write_file("cast", "character,language,actor\nOwl,en,{owl.written}\nFox,en,{fox.written}")
-    for actor, list in old_lists { write_file("plan/{actor.list}", list_header + list.body) }
+    write_file("cast", headers.cast + "Owl,en,{owl.written}\nFox,en,{fox.written}")
+    for actor, list in old_lists { write_file("plan/{actor.list}", headers.list + list.body) }
     before = saved_lists()
     at_risk = old_lists.keys().filter(actor => {
       actor != owl and actor != fox and old_lists.get(actor)?.has_rows == true
@@ -377,9 +375,9 @@ test "a list that has rows only ever gives way to the same actor's new one" (
       expect finished.exit_code == 0
       expect saved_lists() == Actor.all.map(actor => {
         if actor == owl {
-          some(list_header + ",,Owl,en,,Bye!,bye\n")
+          some(headers.list + ",,Owl,en,,Bye!,bye\n")
         } else if actor == fox {
-          some(list_header + "")
+          some(headers.list + "")
         } else {
           none
         }
@@ -412,7 +410,7 @@ test "a recording list in which takes were logged isn't replaced" with scenarios
   (file, status) = each(("2.wav", ""), ("", "approved"), ("2.wav", "rejected"))
   row = each(2, 3)
   with_tool(() => {
-    write_file("takes", log_header)
+    write_file("takes", headers.log)
     expect run_command(command).exit_code == 0
     list = read_file("plan/record-ann.csv") else panic("Ann is in the cast")
     changes: List<csv.Change> = [:set(row, 0, file), :set(row, 1, status)]
@@ -460,12 +458,12 @@ test "a take whose file is absent or empty gives way to the next best" with scen
   with_tool(() => {
     write_file(
       "script",
-      script_header
+      headers.script
         + "hi,Owl,en,,Hello!\nbye,Owl,en,,Goodbye!\ngo,Owl,en,,Off we go!\nyes,Owl,en,,Yes!",
     )
     write_file(
       "takes",
-      log_header + """
+      headers.log + """
         1.wav,unreviewed,Owl,en,,Hello!
         2.wav,approved,Owl,en,,Hello!
         3.wav,approved,Owl,en,,Goodbye!
@@ -499,7 +497,7 @@ test "a logged path that leads out of the audio folder is refused by its row" wi
   with_tool(() => {
     write_file(
       "takes",
-      log_header + "1.wav,approved,Owl,en,,Hello!\nday1/../../2.wav,approved,Owl,en,,Hello!",
+      headers.log + "1.wav,approved,Owl,en,,Hello!\nday1/../../2.wav,approved,Owl,en,,Hello!",
     )
     deliver(["1.wav"])
     write_file("2.wav", "RIFF")
@@ -513,21 +511,21 @@ test "a logged path that leads out of the audio folder is refused by its row" wi
 
 test "a found take follows the usual rules, and never overrules the log" with scenarios {
   with_tool(() => {
-    write_file("script", script_header + "hi,Owl,en,,Hello!\nbye,Owl,en,,Goodbye!")
+    write_file("script", headers.script + "hi,Owl,en,,Hello!\nbye,Owl,en,,Goodbye!")
     write_file(
       "takes",
-      log_header
-        + "old.wav,approved,Owl,en,,Hello!\nann-a323e483f61b1691-1.wav,approved,Owl,en,,Bye now!",
+      headers.log
+        + "old.wav,approved,Owl,en,,Hello!\nann-{codes.goodbye}-1.wav,approved,Owl,en,,Bye now!",
     )
-    deliver(["old.wav", "ann-d42bac21880122d4-1.wav", "ann-a323e483f61b1691-1.wav"])
+    deliver(["old.wav", "ann-{codes.hello}-1.wav", "ann-{codes.goodbye}-1.wav"])
     expect run_command(with_audio) == CommandResult {
       stdout: "2 clips needed: 1 reused, 1 to record\n  Ann: 1\n2 takes unused\nAudio: 1 found, 0 missing, 0 unknown\n",
     }
 
     expect saved_rows("audio-map.csv").map(row => row[2]) == ["old.wav"]
     expect saved_rows("unused-takes.csv").map(row => "{row[0]}: {row[1]}") == [
-      "ann-a323e483f61b1691-1.wav: no line needs it",
-      "ann-d42bac21880122d4-1.wav: another take was chosen",
+      "ann-{codes.goodbye}-1.wav: no line needs it",
+      "ann-{codes.hello}-1.wav: another take was chosen",
     ]
   })
 }
@@ -535,9 +533,10 @@ test "a found take follows the usual rules, and never overrules the log" with sc
 test "two clips that have the same code are never given one file" with scenarios {
   // It takes some billions of tries to find such a pair.
   (first, second) = ("Say 7fc71a710009245f", "Say 79949893d927949c")
+  shared_code = "adaba3a23ada270b"
   with_tool(() => {
-    write_file("script", script_header + "a,Owl,en,,{first}\nb,Owl,en,,{second}")
-    deliver(["ann-adaba3a23ada270b-1.wav"])
+    write_file("script", headers.script + "a,Owl,en,,{first}\nb,Owl,en,,{second}")
+    deliver(["ann-{shared_code}-1.wav"])
     expect run_command(with_audio)
       == refusal(1, "script: \"{first}\" and \"{second}\" have the same code, so reword one")
     expect run_command(command).exit_code == 0
@@ -546,12 +545,12 @@ test "two clips that have the same code are never given one file" with scenarios
 
 test "delivered takes keep their words when the script changes" with scenarios {
   with_tool(() => {
-    write_file("cast", "character,language,actor\nOwl,en,Ann\nFox,en,Bo")
-    write_file("lists", "list,language,item,text\nn,en,1,1\nn,en,2,2")
-    write_file("takes", log_header)
+    write_file("cast", headers.cast + "Owl,en,Ann\nFox,en,Bo")
+    write_file("lists", headers.word_lists + "n,en,1,1\nn,en,2,2")
+    write_file("takes", headers.log)
     write_file(
       "script",
-      script_header + """
+      headers.script + """
         done,Owl,en,warm,Well done!
         again,Owl,en,warm,Well done.
         count,Owl,en,,Count to \{n}.
@@ -561,17 +560,17 @@ test "delivered takes keep their words when the script changes" with scenarios {
     )
     write_file(
       "later",
-      script_header + """
+      headers.script + """
         praise,OWL,en,Warm,"Well, done"
         count,Owl,en,,Count up to \{n}.
         sound,Fox,en,slow,Is it [a|sound]?
         """,
     )
     deliver([
-      "ann-879146657a4d9e06-1.wav",
-      "day 2/ann-879146657a4d9e06-2.wav",
-      "day 2/mastered/ANN-C32894DA253A6B05-1.WAV",
-      "bo-e3b7e73f5933819a-1.wav",
+      "ann-{codes.well_done}-1.wav",
+      "day 2/ann-{codes.well_done}-2.wav",
+      "day 2/mastered/ANN-{codes.count_to_2.upper_ascii()}-1.WAV",
+      "bo-{codes.letter_name}-1.wav",
     ])
     expect run_command(with_audio + " --lists lists") == CommandResult {
       stdout: "5 clips needed: 3 reused, 2 to record\n  Ann: 1\n  Bo: 1\n1 take unused\n"
@@ -579,10 +578,10 @@ test "delivered takes keep their words when the script changes" with scenarios {
     }
 
     expect saved_rows("new-takes.csv").map(row => row.join(",")) == [
-      "ann-879146657a4d9e06-1.wav,unreviewed,Owl,en,warm,Well done!,done / again",
-      "bo-e3b7e73f5933819a-1.wav,unreviewed,Fox,en,slow,Is it [A|name]?,name",
-      "day 2/mastered/ANN-C32894DA253A6B05-1.WAV,unreviewed,Owl,en,,Count to 2.,count",
-      "day 2/ann-879146657a4d9e06-2.wav,unreviewed,Owl,en,warm,Well done!,done / again",
+      "ann-{codes.well_done}-1.wav,unreviewed,Owl,en,warm,Well done!,done / again",
+      "bo-{codes.letter_name}-1.wav,unreviewed,Fox,en,slow,Is it [A|name]?,name",
+      "day 2/mastered/ANN-{codes.count_to_2.upper_ascii()}-1.WAV,unreviewed,Owl,en,,Count to 2.,count",
+      "day 2/ann-{codes.well_done}-2.wav,unreviewed,Owl,en,warm,Well done!,done / again",
     ]
 
     expect run_command(with_audio.replace("script script", "script later") + " --lists lists")
@@ -591,7 +590,7 @@ test "delivered takes keep their words when the script changes" with scenarios {
           + "Audio: 2 found, 0 missing, 2 unknown\n",
       }
 
-    expect saved_rows("audio-map.csv").map(row => row[2]) == ["day 2/ann-879146657a4d9e06-2.wav"]
+    expect saved_rows("audio-map.csv").map(row => row[2]) == ["day 2/ann-{codes.well_done}-2.wav"]
     expect run_command(command + " --lists lists") == CommandResult {
       stdout: "5 clips needed: 0 reused, 5 to record\n  Ann: 3\n  Bo: 2\n0 takes unused\n",
     }
@@ -602,13 +601,13 @@ test "delivered takes keep their words when the script changes" with scenarios {
 
 test "an ellipsis of dots is left out of a clip's code" with scenarios {
   with_tool(() => {
-    write_file("script", script_header + "hi,Owl,en,,Hello...\ngo,Owl,en,,3...2...1...Go!")
-    write_file("takes", log_header)
+    write_file("script", headers.script + "hi,Owl,en,,Hello...\ngo,Owl,en,,3...2...1...Go!")
+    write_file("takes", headers.log)
     deliver([
-      "ann-d42bac21880122d4-1.wav",
-      "ann-382b5881db9af1a7-1.wav",
-      "ann-1909119f6bf61f81-1.wav",
-      "ann-1909119f6bf61f81-2.wav",
+      "ann-{codes.hello}-1.wav",
+      "ann-{codes.misread_countdown}-1.wav",
+      "ann-{codes.countdown}-1.wav",
+      "ann-{codes.countdown}-2.wav",
     ])
     expect run_command(with_audio) == CommandResult {
       stdout: "2 clips needed: 2 reused, 0 to record\n  Ann: 0\n1 take unused\n"
@@ -621,7 +620,7 @@ test "new takes in which a status was changed aren't replaced" with scenarios {
   status = each("approved", "rejected", "")
   row = each(2, 3)
   with_tool(() => {
-    deliver(["ann-d42bac21880122d4-1.wav", "ann-d42bac21880122d4-2.wav"])
+    deliver(["ann-{codes.hello}-1.wav", "ann-{codes.hello}-2.wav"])
     expect run_command(with_audio).exit_code == 0
     found = read_file("plan/new-takes.csv") else panic("every report is written")
     reviewed = csv.with_changes(found, csv.Writer.for_programs(','), [:set(row, 1, status)])
@@ -635,8 +634,8 @@ test "new takes in which a status was changed aren't replaced" with scenarios {
 test "new takes can be pasted into the log, whatever their folder is called" with scenarios {
   folder = each("=1+1", "-old", "+", "@", "'90s", " a", "\u{a0}a", "a,-b", "a\"\nb", "C:", `\a`)
   with_tool(() => {
-    write_file("takes", log_header)
-    deliver(["{folder}/ann-d42bac21880122d4-1.wav"])
+    write_file("takes", headers.log)
+    deliver(["{folder}/ann-{codes.hello}-1.wav"])
     expect run_command(with_audio).stdout.ends_with("Audio: 1 found, 0 missing, 0 unknown\n")
     expect saved_rows("new-takes.csv")[0][0].bytes is not ['=' | '+' | '-' | '@', ..]
 
@@ -651,37 +650,37 @@ test "new takes can be pasted into the log, whatever their folder is called" wit
 test "a retake is named after every number that the folder has, even an empty file's"
     with scenarios {
   with_tool(() => {
-    write_file("script", script_header + "hi,Owl,en,,Hello!")
-    write_file("takes", log_header + "ann-d42bac21880122d4-1.wav,rejected,Owl,en,,Hello!")
+    write_file("script", headers.script + "hi,Owl,en,,Hello!")
+    write_file("takes", headers.log + "ann-{codes.hello}-1.wav,rejected,Owl,en,,Hello!")
     deliver([
-      "ann-d42bac21880122d4-1.wav",
-      "resent/ann-d42bac21880122d4-1.wav",
-      "._ann-d42bac21880122d4-3.wav",
-      ".trash/ann-d42bac21880122d4-4.wav",
+      "ann-{codes.hello}-1.wav",
+      "resent/ann-{codes.hello}-1.wav",
+      "._ann-{codes.hello}-3.wav",
+      ".trash/ann-{codes.hello}-4.wav",
     ])
-    write_file("audio/ann-d42bac21880122d4-2.wav", "")
+    write_file("audio/ann-{codes.hello}-2.wav", "")
     expect run_command(with_audio) == CommandResult {
       stdout: "1 clip needed: 0 reused, 1 to record\n  Ann: 1\n1 take unused\n"
         + "Audio: 0 found, 0 missing, 2 unknown\n",
     }
 
     expect read_file("plan/record-ann.csv")
-      == named_list_header + ",,Owl,en,,Hello!,hi,ann-d42bac21880122d4-3.wav,rejected\n"
+      == headers.named_list + ",,Owl,en,,Hello!,hi,ann-{codes.hello}-3.wav,rejected\n"
     expect saved_rows("unknown-files.csv").map(row => row[0])
-      == ["ann-d42bac21880122d4-2.wav", "resent/ann-d42bac21880122d4-1.wav"]
+      == ["ann-{codes.hello}-2.wav", "resent/ann-{codes.hello}-1.wav"]
   })
 }
 
-const hello_and_goodbye = script_header + "hi,Owl,en,,Hello!\nbye,Owl,en,,Goodbye!"
+const hello_and_goodbye = headers.script + "hi,Owl,en,,Hello!\nbye,Owl,en,,Goodbye!"
 
 test "a name with any extension uses up its number, in the log or the folder" with scenarios {
   with_tool(() => {
     write_file("script", hello_and_goodbye)
-    write_file("takes", log_header + "small/ann-d42bac21880122d4-1.mp3,rejected,Owl,en,,Hello!")
+    write_file("takes", headers.log + "small/ann-{codes.hello}-1.mp3,rejected,Owl,en,,Hello!")
     deliver([
-      "small/ann-d42bac21880122d4-1.mp3",
-      "ann-d42bac21880122d4-1.wav",
-      "ann-a323e483f61b1691-3.ogg",
+      "small/ann-{codes.hello}-1.mp3",
+      "ann-{codes.hello}-1.wav",
+      "ann-{codes.goodbye}-3.ogg",
     ])
     expect run_command(with_audio) == CommandResult {
       stdout: "2 clips needed: 0 reused, 2 to record\n  Ann: 2\n1 take unused\n"
@@ -689,7 +688,7 @@ test "a name with any extension uses up its number, in the log or the folder" wi
     }
 
     expect saved_rows("record-ann.csv").map(row => row[7])
-      == ["ann-d42bac21880122d4-2.wav", "ann-a323e483f61b1691-4.wav"]
+      == ["ann-{codes.hello}-2.wav", "ann-{codes.goodbye}-4.wav"]
   })
 }
 
@@ -698,16 +697,16 @@ test "a logged take with any extension speaks for its unlogged .wav" with scenar
     write_file("script", hello_and_goodbye)
     write_file(
       "takes",
-      log_header + """
-        ann-d42bac21880122d4-1.M4A,approved,Owl,en,,Hello!
-        ann-a323e483f61b1691-1.flac,rejected,Owl,en,,Goodbye!
+      headers.log + """
+        ann-{codes.hello}-1.M4A,approved,Owl,en,,Hello!
+        ann-{codes.goodbye}-1.flac,rejected,Owl,en,,Goodbye!
         """,
     )
     deliver([
-      "ann-d42bac21880122d4-1.M4A",
-      "ann-d42bac21880122d4-1.wav",
-      "ann-a323e483f61b1691-1.wav",
-      "ann-a323e483f61b1691-2.wav",
+      "ann-{codes.hello}-1.M4A",
+      "ann-{codes.hello}-1.wav",
+      "ann-{codes.goodbye}-1.wav",
+      "ann-{codes.goodbye}-2.wav",
     ])
     expect run_command(with_audio) == CommandResult {
       stdout: "2 clips needed: 2 reused, 0 to record\n  Ann: 0\n1 take unused\n"
@@ -715,14 +714,14 @@ test "a logged take with any extension speaks for its unlogged .wav" with scenar
     }
 
     expect saved_rows("audio-map.csv").map(row => row[2])
-      == ["ann-d42bac21880122d4-1.M4A", "ann-a323e483f61b1691-2.wav"]
+      == ["ann-{codes.hello}-1.M4A", "ann-{codes.goodbye}-2.wav"]
   })
 }
 
 test "two rows of the log are two takes, even with one code and number" with scenarios {
-  (wav, mp3) = ("ann-d42bac21880122d4-1.wav", "ann-d42bac21880122d4-1.mp3")
+  (wav, mp3) = ("ann-{codes.hello}-1.wav", "ann-{codes.hello}-1.mp3")
   with_tool(() => {
-    write_file("takes", log_header + "{wav},approved,Owl,en,,Hello\n{mp3},rejected,Owl,en,,Hello")
+    write_file("takes", headers.log + "{wav},approved,Owl,en,,Hello\n{mp3},rejected,Owl,en,,Hello")
     deliver([wav, mp3])
     expect run_command(with_audio).exit_code == 0
     expect saved_rows("audio-map.csv").map(row => row[2]) == [wav]
@@ -731,12 +730,12 @@ test "two rows of the log are two takes, even with one code and number" with sce
 }
 
 test "a rejected take's unreviewed copy is rejected too, and a retake is listed" with scenarios {
-  (backup, monday) = ("backup/ann-d42bac21880122d4-1.wav", "monday/ann-d42bac21880122d4-1.wav")
+  (backup, monday) = ("backup/ann-{codes.hello}-1.wav", "monday/ann-{codes.hello}-1.wav")
   with_tool(() => {
-    write_file("script", script_header + "hi,Owl,en,,Hello!")
+    write_file("script", headers.script + "hi,Owl,en,,Hello!")
     write_file(
       "takes",
-      log_header + "{backup},unreviewed,Owl,en,,Hello!\n{monday},rejected,Owl,en,,Hello!",
+      headers.log + "{backup},unreviewed,Owl,en,,Hello!\n{monday},rejected,Owl,en,,Hello!",
     )
     deliver([backup, monday])
     expect run_command(with_audio) == CommandResult {
@@ -746,7 +745,7 @@ test "a rejected take's unreviewed copy is rejected too, and a retake is listed"
 
     expect saved_rows("unused-takes.csv").map(row => row[1]) == ["rejected", "rejected"]
     expect saved_rows("record-ann.csv").map(row => row[7..].join(","))
-      == ["ann-d42bac21880122d4-2.wav,rejected"]
+      == ["ann-{codes.hello}-2.wav,rejected"]
   })
 }
 
@@ -755,13 +754,13 @@ test "so is one without --audio, but an approved copy and the next number stand"
     write_file("script", hello_and_goodbye + "\ngo,Owl,en,,Off we go!")
     write_file(
       "takes",
-      log_header + """
-        ann-d42bac21880122d4-1.mp3,rejected,Owl,en,,Hello!
-        ANN-D42BAC21880122D4-01.WAV,unreviewed,Owl,en,,Hello!
-        raw/ann-a323e483f61b1691-1.wav,rejected,Owl,en,,Goodbye!
-        cleaned/ann-a323e483f61b1691-1.wav,approved,Owl,en,,Goodbye!
-        ann-62eb676264b95041-1.wav,rejected,Owl,en,,Off we go!
-        ann-62eb676264b95041-2.wav,unreviewed,Owl,en,,Off we go!
+      headers.log + """
+        ann-{codes.hello}-1.mp3,rejected,Owl,en,,Hello!
+        ANN-{codes.hello.upper_ascii()}-01.WAV,unreviewed,Owl,en,,Hello!
+        raw/ann-{codes.goodbye}-1.wav,rejected,Owl,en,,Goodbye!
+        cleaned/ann-{codes.goodbye}-1.wav,approved,Owl,en,,Goodbye!
+        ann-{codes.off_we_go}-1.wav,rejected,Owl,en,,Off we go!
+        ann-{codes.off_we_go}-2.wav,unreviewed,Owl,en,,Off we go!
         """,
     )
     expect run_command(command) == CommandResult {
@@ -769,22 +768,22 @@ test "so is one without --audio, but an approved copy and the next number stand"
     }
 
     expect saved_rows("audio-map.csv").map(row => row[2])
-      == ["cleaned/ann-a323e483f61b1691-1.wav", "ann-62eb676264b95041-2.wav"]
+      == ["cleaned/ann-{codes.goodbye}-1.wav", "ann-{codes.off_we_go}-2.wav"]
   })
 }
 
 test "a list says why each clip is on it, and a missing file outranks a rejection" with scenarios {
   (first, second) = each(("approved", "rejected"), ("rejected", "unreviewed"))
   with_tool(() => {
-    write_file("script", script_header + "hi,Owl,en,,Hello!\nbye,Owl,en,,Goodbye!")
+    write_file("script", headers.script + "hi,Owl,en,,Hello!\nbye,Owl,en,,Goodbye!")
     write_file(
       "takes",
-      log_header + "bo-d42bac21880122d4-9.wav,{first},Owl,en,,Hello\n1.wav,{second},Owl,en,,Hello",
+      headers.log + "bo-{codes.hello}-9.wav,{first},Owl,en,,Hello\n1.wav,{second},Owl,en,,Hello",
     )
     deliver(["invoice.txt"])
     expect run_command(with_audio).exit_code == 0
     expect saved_rows("record-ann.csv").map(row => row[7..].join(","))
-      == ["ann-d42bac21880122d4-10.wav,file is missing", "ann-a323e483f61b1691-1.wav,new"]
+      == ["ann-{codes.hello}-10.wav,file is missing", "ann-{codes.goodbye}-1.wav,new"]
   })
 }
 
@@ -792,7 +791,7 @@ test "lists with and without names are protected by the same rules" with scenari
   (first, second) = (each(command, with_audio), each(command, with_audio))
   with_tool(() => {
     deliver(["1.wav"])
-    write_file("plan/record-cy.csv", each(list_header, named_list_header))
+    write_file("plan/record-cy.csv", each(headers.list, headers.named_list))
     expect run_command(first).exit_code == 0
     expect read_file("plan/record-cy.csv") is none
     expect run_command(second.replace("cast cast", "cast recast")) == nobodys_list("record-ann.csv")
@@ -808,7 +807,7 @@ test "lists with and without names are protected by the same rules" with scenari
 
 test "whatever fails with --audio, the plan is the old one or the new one" with scenarios {
   with_tool(() => {
-    deliver(["1.wav", "day 2/ann-d42bac21880122d4-1.wav"])
+    deliver(["1.wav", "day 2/ann-{codes.hello}-1.wav"])
     expect run_command(command).exit_code == 0
     check_all_or_nothing(with_audio)
   })
@@ -816,7 +815,7 @@ test "whatever fails with --audio, the plan is the old one or the new one" with 
 
 test "runs with and without --audio at once act as if one ran after the other" with scenarios {
   with_tool(() => {
-    deliver(["1.wav", "day 2/ann-d42bac21880122d4-1.wav"])
+    deliver(["1.wav", "day 2/ann-{codes.hello}-1.wav"])
     check_concurrent(command, with_audio, busy: ["busy"])
   })
 }
@@ -859,7 +858,7 @@ test "a flat map has the names that the app asks for" with scenarios {
     write_file("script", four_lines)
     write_file(
       "takes",
-      log_header + """
+      headers.log + """
         en/day 1/Hello.wav,approved,Owl,en,,Hello!
         Day2\\Bye.MP3,unreviewed,Owl,en,,Goodbye!
         go.wav,approved,Owl,en,,Off we go!
@@ -890,23 +889,23 @@ test "with --flat, takes are still looked for and found by their whole paths" wi
     write_file("script", four_lines)
     write_file(
       "takes",
-      log_header + """
+      headers.log + """
         ./en/old/../go.v1.wav,unreviewed,Owl,en,,Off we go!
         en/go.v2.wav,approved,Owl,en,,Off we go!
         """,
     )
     deliver([
       "en/go.v1.wav",
-      "monday/ann-d42bac21880122d4-1.wav",
-      "tuesday/late/ann-d42bac21880122d4-2.wav",
-      "ann-a323e483f61b1691-1.wav",
+      "monday/ann-{codes.hello}-1.wav",
+      "tuesday/late/ann-{codes.hello}-2.wav",
+      "ann-{codes.goodbye}-1.wav",
       "monday/room-tone.wav",
     ])
     expect run_command(with_audio + " --flat") == CommandResult {
       stdout: three_reused + "2 takes unused\nAudio: 3 found, 1 missing, 1 unknown\n",
     }
 
-    names = ["go.v1.wav", "ann-d42bac21880122d4-2.wav", "ann-a323e483f61b1691-1.wav"]
+    names = ["go.v1.wav", "ann-{codes.hello}-2.wav", "ann-{codes.goodbye}-1.wav"]
     expect look_up_map("app", names) == CommandResult {
       stdout: three_reused + "0 takes unused\nAudio: 0 found, 0 missing, 0 unknown\n",
     }
@@ -921,7 +920,10 @@ test "two clips are never given one name, and the old plan stays" with scenarios
   options = each(command, with_audio)
   other = each("b/1.wav", `b\1.WAV`, "1.wav")
   with_tool(() => {
-    write_file("takes", log_header + "a/1.wav,approved,Owl,en,,Hello\n{other},approved,Owl,en,,Bye")
+    write_file(
+      "takes",
+      headers.log + "a/1.wav,approved,Owl,en,,Hello\n{other},approved,Owl,en,,Bye",
+    )
     deliver(["a/1.wav", if other == "1.wav" { "1.wav" } else { "b/1.wav" }])
     expect run_command(options).exit_code == 0
     old_map = read_file("plan/audio-map.csv")
@@ -938,7 +940,7 @@ test "a rejected take or an empty file can't share a name in the map, until it h
     ("", ""),
   )
   with_tool(() => {
-    write_file("takes", log_header + "new/1.wav,approved,Owl,en,,Hello\n{row}")
+    write_file("takes", headers.log + "new/1.wav,approved,Owl,en,,Hello\n{row}")
     deliver(["new/1.wav"])
     expect run_command(with_audio + " --flat").exit_code == 0
     write_file("audio/old/1.wav", contents)
@@ -950,10 +952,10 @@ test "a file that's neither logged nor found can't share a name in the map" with
   (played, row, stray) = each(
     ("en/1.mp3", "", "es/1.mp3"),
     ("d2/h.wav", "d1/h.wav,rejected,Owl,en,,Hello!", "rejects/H.wav"),
-    ("monday/ann-d42bac21880122d4-1.wav", "", "backup/ann-d42bac21880122d4-1.wav"),
+    ("monday/ann-{codes.hello}-1.wav", "", "backup/ann-{codes.hello}-1.wav"),
   )
   with_tool(() => {
-    write_file("takes", log_header + "{played},approved,Owl,en,,Hello!\n{row}")
+    write_file("takes", headers.log + "{played},approved,Owl,en,,Hello!\n{row}")
     deliver([played, stray])
     expect run_command(with_audio + " --flat") == same_name(played, stray)
     expect read_file("plan/audio-map.csv") is none
@@ -963,14 +965,14 @@ test "a file that's neither logged nor found can't share a name in the map" with
 test "a namesake is harmless if it's found, in a hidden folder or not in the map" with scenarios {
   with_tool(() => {
     write_file("script", hello_and_goodbye)
-    write_file("takes", log_header + "d2/h.wav,approved,Owl,en,,Hello!")
+    write_file("takes", headers.log + "d2/h.wav,approved,Owl,en,,Hello!")
     deliver([
       "d2/h.wav",
       ".trash/h.wav",
       "d1/tone.wav",
       "d2/tone.wav",
-      "backup/ann-a323e483f61b1691-1.wav",
-      "monday/ann-a323e483f61b1691-1.wav",
+      "backup/ann-{codes.goodbye}-1.wav",
+      "monday/ann-{codes.goodbye}-1.wav",
     ])
     expect run_command(with_audio + " --flat") == CommandResult {
       stdout: "2 clips needed: 2 reused, 0 to record\n  Ann: 0\n1 take unused\n"
@@ -991,8 +993,8 @@ fn saved_rows(name: Str) -> List<List<Text>> {
 }
 
 fn compare_with(expected: Model) {
-  write_file("script", sheet(script_header, expected.script_rows()))
-  write_file("takes", sheet(log_header, expected.log_rows()))
+  write_file("script", sheet(headers.script, expected.script_rows()))
+  write_file("takes", sheet(headers.log, expected.log_rows()))
   write_file("cast", model.cast_sheet)
   write_file("lists", model.lists_sheet)
   for (path, contents) in expected.audio_files() { write_file("audio/{path}", contents) }

@@ -1,9 +1,9 @@
 import ./audio_folder { Kind }
 import ./clips { Wording }
+import ./test_helpers/codes { hello }
+import ./test_helpers/headers
 
-fn log_of(rows: Str) -> List<Take> {
-  take_log.read("file,status,character,language,delivery,text\n{rows}")
-}
+fn log_of(rows: Str) -> List<Take> { take_log.read(headers.log + rows) }
 
 fn is_missing(file: Str, entries: [(Str, Kind)]) -> Bool {
   log = log_of("{file},approved,Owl,en,,Hello")
@@ -23,8 +23,6 @@ test "an empty file isn't played for its twin in another case" {
   expect not is_missing("A.wav", entries)
   expect is_missing(each("a.wav", "./a.wav", "A.WAV"), entries)
 }
-
-const hello = "d42bac21880122d4"
 
 fn cue_for(text: Str) -> Cue {
   wording = Wording { character: "Owl", language: "en", delivery: "", text }

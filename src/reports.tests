@@ -3,13 +3,12 @@ import ./clips { Cue, Wording }
 import ./matching { Plan }
 import ./script
 import ./take_log
+import ./test_helpers/headers
 import ./word_lists { WordLists }
 
-const log_header = "file,status,character,language,delivery,text\n"
-
-fn plan_of(script_rows: Str, log: Str = log_header) -> Plan {
-  voices = Cast.read("character,language,actor\nOwl,en,Ann\nFox,en,Ann\nHen,en,Bo")
-  cues = script.read("line,character,language,delivery,text\n{script_rows}", WordLists {}, voices)
+fn plan_of(script_rows: Str, log: Str = headers.log) -> Plan {
+  voices = Cast.read(headers.cast + "Owl,en,Ann\nFox,en,Ann\nHen,en,Bo")
+  cues = script.read(headers.script + script_rows, WordLists {}, voices)
   matching.plan(cues, take_log.read(log))
 }
 
@@ -18,23 +17,23 @@ fn recording_list(plan: Plan, actor: Text) -> Report { render(Tables.of(plan, [a
 test "the reports of a small plan" {
   plan = plan_of(
     "hi,Hen,en,,Hello!\nwin,Owl,en,,Well done!\nbye,Fox,en,sad,Bye\nend,Owl,en,,well done.",
-    log_header + "1.wav,unreviewed,Hen,en,,hello\n2.wav,rejected,Owl,en,,Well done",
+    headers.log + "1.wav,unreviewed,Hen,en,,hello\n2.wav,rejected,Owl,en,,Well done",
   )
 
   expect render(Tables.of(plan, ["Ann", "Bo"])) == [
     Report {
       name: "audio-map.csv",
-      contents: map_header + "hi,,1.wav,unreviewed,Hen,en,,Hello!\n",
+      contents: headers.map + "hi,,1.wav,unreviewed,Hen,en,,Hello!\n",
     },
     Report {
       name: "unused-takes.csv",
-      contents: unused_header + "2.wav,rejected,Owl,en,,Well done\n",
+      contents: headers.unused_takes + "2.wav,rejected,Owl,en,,Well done\n",
     },
     Report {
       name: "record-ann.csv",
-      contents: list_header + ",,Fox,en,sad,Bye,bye\n,,Owl,en,,Well done!,win / end\n",
+      contents: headers.list + ",,Fox,en,sad,Bye,bye\n,,Owl,en,,Well done!,win / end\n",
     },
-    Report { name: "record-bo.csv", contents: list_header },
+    Report { name: "record-bo.csv", contents: headers.list },
   ]
   expect summary(Tables.of(plan, ["Ann", "Bo"]))
     == "3 clips needed: 1 reused, 2 to record\n  Ann: 2\n  Bo: 0\n1 take unused"
@@ -49,10 +48,10 @@ test "a spreadsheet won't turn a line into a date" {
 }
 
 test "the reports for programs have their cells unaltered" {
-  log = log_header + "=1.wav,approved,Owl,en,,-ing\n=2.wav,rejected,Owl,en,,-ed"
+  log = headers.log + "=1.wav,approved,Owl,en,,-ing\n=2.wav,rejected,Owl,en,,-ed"
   expect render(Tables.of(plan_of("@a,Owl,en,,-ing", log), [])).map(report => report.contents) == [
-    map_header + "@a,,=1.wav,approved,Owl,en,,-ing\n",
-    unused_header + "=2.wav,rejected,Owl,en,,-ed\n",
+    headers.map + "@a,,=1.wav,approved,Owl,en,,-ing\n",
+    headers.unused_takes + "=2.wav,rejected,Owl,en,,-ed\n",
   ]
 }
 
@@ -64,15 +63,15 @@ test "a list that's filled in and logged leaves nothing to record" {
 
 test "a list that can't be read may have takes in it" {
   row = ",,Owl,en,,Hi,a\n"
-  expect is_untouched("record-ann.csv", list_header + row)
-  expect not is_untouched("record-ann.csv", list_header + row + "\"1.wav")
-  expect not is_untouched("record-ann.csv", concat([list_header, row, [0xe9]]))
-  expect not is_untouched("record-ann.csv", (list_header + row).replace(",", ";"))
-  expect not is_untouched("notes.csv", list_header + row)
+  expect is_untouched("record-ann.csv", headers.list + row)
+  expect not is_untouched("record-ann.csv", headers.list + row + "\"1.wav")
+  expect not is_untouched("record-ann.csv", concat([headers.list, row, [0xe9]]))
+  expect not is_untouched("record-ann.csv", (headers.list + row).replace(",", ";"))
+  expect not is_untouched("notes.csv", headers.list + row)
 }
 
 test "the next run knows any actor's list for a report" (actor: Text) {
-  expect header_for(recording_list(plan_of(""), actor).name) == list_header
+  expect header_for(recording_list(plan_of(""), actor).name) == headers.list
 }
 
 // The signs that a spreadsheet, or the guard against its formulas, treats specially.

@@ -1,9 +1,10 @@
 import ./sheets { Invalid }
+import ./test_helpers/headers
 
 fn read_rows(rows: Str, max_lines: Size = 1_000_000) -> List<Cue> {
   lists = WordLists.read("list,language,item,text,sound\nletter,en,a,A,[a|æ]\nletter,en,b,B,[b|b]")
-  cast = Cast.read("character,language,actor\nOwl,en,Ann\nOwl,es,Inés")
-  read("line,character,language,delivery,text\n{rows}", lists, cast, max_lines)
+  cast = Cast.read(headers.cast + "Owl,en,Ann\nOwl,es,Inés")
+  read(headers.script + rows, lists, cast, max_lines)
 }
 
 test "a line has a cue in each language, for that language's actor" {
@@ -104,9 +105,9 @@ test "a garbled line is refused or expanded, and never dropped" (tokens: List<To
 }
 
 test "the app's ids keep their apostrophes" {
-  lists = WordLists.read("list,language,item,text\nera,en,'80s,eighties")
-  cast = Cast.read("character,language,actor\nOwl,en,Ann")
-  cues = read("line,character,language,delivery,text\n'90s-quiz,Owl,en,,\{era}", lists, cast)
+  lists = WordLists.read(headers.word_lists + "era,en,'80s,eighties")
+  cast = Cast.read(headers.cast + "Owl,en,Ann")
+  cues = read(headers.script + "'90s-quiz,Owl,en,,\{era}", lists, cast)
   expect cues.map(cue => "{cue.line} {cue.items}") == ["'90s-quiz era='80s"]
 }
 

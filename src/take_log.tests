@@ -1,7 +1,9 @@
 import ./sheets { Invalid }
+import ./test_helpers/codes
+import ./test_helpers/headers
 
 fn read_rows(rows: Str, has_audio_folder: Bool = false) -> List<Take> {
-  read("file,status,character,language,delivery,text\n{rows}", has_audio_folder)
+  read(headers.log + rows, has_audio_folder)
 }
 
 test "takes are read in order" {
@@ -28,8 +30,8 @@ test "a rejected file can't be approved by another row" {
 
 test "a rejection covers an unreviewed row with its code and number, whatever the words" {
   rows: List<Text> = [
-    "bo-d42bac21880122d4-1.wav,rejected,Fox,es,,Hola",
-    `old\ann-D42BAC21880122D4-01.ogg,unreviewed,Owl,en,,Hello`,
+    "bo-{codes.hello}-1.wav,rejected,Fox,es,,Hola",
+    "old\\ann-{codes.hello.upper_ascii()}-01.ogg,unreviewed,Owl,en,,Hello",
   ]
   expect read_rows(each(rows, rows.reversed()).join("\n")).all(logged => logged.status is :rejected)
   expect read_rows("a/1.wav,rejected,Owl,en,,Hi\nb/1.wav,unreviewed,Owl,en,,Hi")[1].status
@@ -82,8 +84,7 @@ test "a take can't be a template" {
 test "a recording list's row is read wherever the log has room for it" {
   // A spreadsheet leaves the heading blank, if the row was pasted into a log of six columns.
   heading = each("lines", "")
-  takes =
-    read("file,status,character,language,delivery,text,{heading}\na.wav,approved,Owl,en,,Hi,a")
+  takes = read("{headers.log_columns},{heading}\na.wav,approved,Owl,en,,Hi,a")
   expect takes.map(logged => logged.wording.text) == ["Hi"]
 }
 
@@ -94,7 +95,7 @@ test "a stray comma doesn't cut a take's text short" {
 }
 
 test "nor does it if the rest of the text lands in the column for lines" {
-  header = "file,status,character,language,delivery,text,lines\n"
+  header = "{headers.log_columns},lines\n"
   expect read(header + "a.wav,approved,Owl,en,,Well done, Sam!") fails Invalid {
     problems: [
       "row 2: the cell after the text opens with a space: quotes only help if that cell is the rest of the text, so put both in one pair if it is, or else drop that space",

@@ -1,14 +1,15 @@
 import ./clips { Wording }
+import ./test_helpers/codes
 
 fn code_for(character: Str, language: Str, delivery: Str, text: Str) -> Text {
   code_of(Wording { character, language, delivery, text }.clip())
 }
 
 test "a code is the hash of what's compared" {
-  expect code_for("Fox", "en", "slow", "Is it [A|name]?") == "e3b7e73f5933819a"
-  expect code_for("Owl", "en", "warm", "Well done!") == "879146657a4d9e06"
-  expect code_for("OWL", "EN", "Warm", "Well,  done") == "879146657a4d9e06"
-  expect code_for("Owl", "en", "", "Hello!") == "d42bac21880122d4"
+  expect code_for("Fox", "en", "slow", "Is it [A|name]?") == codes.letter_name
+  expect code_for("Owl", "en", "warm", "Well done!") == codes.well_done
+  expect code_for("OWL", "EN", "Warm", "Well,  done") == codes.well_done
+  expect code_for("Owl", "en", "", "Hello!") == codes.hello
 }
 
 // These could be mistaken for each other once they're joined, or written into a mark.
@@ -34,18 +35,19 @@ table Words    | text: Str {
 }
 
 test "different clips have different codes, wherever their line breaks and marks are" {
-  var codes = Set<Text>()
+  var seen = Set<Text>()
   for character in Name.all {
     for language in Name.all {
       for delivery in Name.all {
         for words in Words.all {
-          expect codes.add(code_for(character.text, language.text, delivery.text, words.text))
+          expect seen.add(code_for(character.text, language.text, delivery.text, words.text))
         }
       }
     }
   }
 }
 
+// This test and the next spell out `codes.letter_name`, to show where each path differs.
 test "a tag is read from the end of a path" {
   path = each(
     "ann-e3b7e73f5933819a-12.wav",
@@ -56,7 +58,7 @@ test "a tag is read from the end of a path" {
     "v1.2/ann.lee-e3b7e73f5933819a-12.M4A",
     "e3b7e73f5933819a-12.3",
   )
-  expect Tag.of(path) == Tag { code: "e3b7e73f5933819a", number: Nat.from_u64(12) }
+  expect Tag.of(path) == Tag { code: codes.letter_name, number: Nat.from_u64(12) }
 }
 
 test "any other ending has no tag" {
