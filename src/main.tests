@@ -8,29 +8,20 @@ import server/scenarios {
 import ./model { Model }
 import ./test_helpers/codes
 import ./test_helpers/headers
+import ./test_helpers/runs {
+  command, deliver, hello_and_goodbye, refusal, saved_report, saved_rows, sheet, with_audio,
+  with_tool,
+}
 
-const command = "--script script --takes takes --cast cast --out plan"
 const after_recasting = "--script rewrite --takes takes --cast recast --out plan"
 
-fn with_tool(scene: fn()) {
-  scenarios.run(main, autostart: false, () => {
-    write_file("script", headers.script + "hi,Owl,en,,Hello!\nbye,Owl,en,,Bye!")
-    write_file("rewrite", headers.script + "hi,Owl,en,,Hi!")
-    write_file("takes", headers.log + "1.wav,approved,Owl,en,,Hello")
-    write_file("cast", headers.cast + "Owl,en,Ann")
-    write_file("recast", headers.cast + "Owl,en,Bo")
-    scene()
-  })
-}
+// Only this file can name main.
+pub fn with_program(scene: fn()) { scenarios.run(main, autostart: false, scene) }
 
 // Leaves a plan in which Ann has nothing to record, so that a run may remove her list.
 fn finish_anns_list() {
   write_file("all-takes", headers.log + "1.wav,approved,Owl,en,,Hello\n2.wav,approved,Owl,en,,Bye")
   expect run_command("--script script --takes all-takes --cast cast --out plan").exit_code == 0
-}
-
-fn refusal(exit_code: u8, message: Str) -> CommandResult {
-  CommandResult { exit_code, stderr: "still-to-record: {message}\n" }
 }
 
 test "a new plan replaces all of the old one" with scenarios {
@@ -299,7 +290,7 @@ test "a copy of a report under another name isn't replaced" with scenarios {
   is_named_like_a_list = name is "record-ann copy.csv" | "record-Ann2.csv"
   with_tool(() => {
     expect run_command(command).exit_code == 0
-    list = read_file("plan/record-ann.csv") else panic("Ann is in the cast")
+    list = saved_report("record-ann.csv")
     write_file("plan/{name}", list)
     expect run_command(command)
       == if is_named_like_a_list { nobodys_list(name) } else { in_the_way(name) }
@@ -412,7 +403,7 @@ test "a recording list in which takes were logged isn't replaced" with scenarios
   with_tool(() => {
     write_file("takes", headers.log)
     expect run_command(command).exit_code == 0
-    list = read_file("plan/record-ann.csv") else panic("Ann is in the cast")
+    list = saved_report("record-ann.csv")
     changes: List<csv.Change> = [:set(row, 0, file), :set(row, 1, status)]
     filled_in = csv.with_changes(list, csv.Writer.for_programs(','), changes)
     write_file("plan/record-ann.csv", filled_in)
@@ -452,8 +443,6 @@ test "two runs at once act as if one ran after the other" with scenarios {
   })
 }
 
-const with_audio = command + " --audio audio"
-
 test "a take whose file is absent or empty gives way to the next best" with scenarios {
   with_tool(() => {
     write_file(
@@ -489,10 +478,6 @@ test "a take whose file is absent or empty gives way to the next best" with scen
   })
 }
 
-fn deliver(paths: [Str]) {
-  for path in paths { write_file("audio/{path}", "RIFF") }
-}
-
 test "a logged path that leads out of the audio folder is refused by its row" with scenarios {
   with_tool(() => {
     write_file(
@@ -511,7 +496,7 @@ test "a logged path that leads out of the audio folder is refused by its row" wi
 
 test "a found take follows the usual rules, and never overrules the log" with scenarios {
   with_tool(() => {
-    write_file("script", headers.script + "hi,Owl,en,,Hello!\nbye,Owl,en,,Goodbye!")
+    write_file("script", hello_and_goodbye)
     write_file(
       "takes",
       headers.log
@@ -622,7 +607,7 @@ test "new takes in which a status was changed aren't replaced" with scenarios {
   with_tool(() => {
     deliver(["ann-{codes.hello}-1.wav", "ann-{codes.hello}-2.wav"])
     expect run_command(with_audio).exit_code == 0
-    found = read_file("plan/new-takes.csv") else panic("every report is written")
+    found = saved_report("new-takes.csv")
     reviewed = csv.with_changes(found, csv.Writer.for_programs(','), [:set(row, 1, status)])
     write_file("plan/new-takes.csv", reviewed)
     expect run_command(with_audio) == in_the_way("new-takes.csv")
@@ -639,7 +624,7 @@ test "new takes can be pasted into the log, whatever their folder is called" wit
     expect run_command(with_audio).stdout.ends_with("Audio: 1 found, 0 missing, 0 unknown\n")
     expect saved_rows("new-takes.csv")[0][0].bytes is not ['=' | '+' | '-' | '@', ..]
 
-    write_file("takes", read_file("plan/new-takes.csv") else panic("every report is written"))
+    write_file("takes", saved_report("new-takes.csv"))
     expect run_command(with_audio) == CommandResult {
       stdout: "2 clips needed: 1 reused, 1 to record\n  Ann: 1\n0 takes unused\n"
         + "Audio: 0 found, 0 missing, 0 unknown\n",
@@ -670,8 +655,6 @@ test "a retake is named after every number that the folder has, even an empty fi
       == ["ann-{codes.hello}-2.wav", "resent/ann-{codes.hello}-1.wav"]
   })
 }
-
-const hello_and_goodbye = headers.script + "hi,Owl,en,,Hello!\nbye,Owl,en,,Goodbye!"
 
 test "a name with any extension uses up its number, in the log or the folder" with scenarios {
   with_tool(() => {
@@ -775,7 +758,7 @@ test "so is one without --audio, but an approved copy and the next number stand"
 test "a list says why each clip is on it, and a missing file outranks a rejection" with scenarios {
   (first, second) = each(("approved", "rejected"), ("rejected", "unreviewed"))
   with_tool(() => {
-    write_file("script", headers.script + "hi,Owl,en,,Hello!\nbye,Owl,en,,Goodbye!")
+    write_file("script", hello_and_goodbye)
     write_file(
       "takes",
       headers.log + "bo-{codes.hello}-9.wav,{first},Owl,en,,Hello\n1.wav,{second},Owl,en,,Hello",
@@ -796,7 +779,7 @@ test "lists with and without names are protected by the same rules" with scenari
     expect read_file("plan/record-cy.csv") is none
     expect run_command(second.replace("cast cast", "cast recast")) == nobodys_list("record-ann.csv")
 
-    list = read_file("plan/record-ann.csv") else panic("Ann is in the cast")
+    list = saved_report("record-ann.csv")
     write_file("plan/record-ann.csv", list.replace("\n,,", "\n2.wav,,"))
     expect run_command(second) == in_the_way("record-ann.csv")
 
@@ -979,17 +962,6 @@ test "a namesake is harmless if it's found, in a hidden folder or not in the map
         + "Audio: 2 found, 0 missing, 2 unknown\n",
     }
   })
-}
-
-fn sheet(header: Str, rows: [List<Text>]) -> Text {
-  var text: Text = header
-  for row in rows { csv.add_exact_row(edit text, row, ',') }
-  text
-}
-
-fn saved_rows(name: Str) -> List<List<Text>> {
-  text = read_file("plan/{name}") else panic("every report is written")
-  csv.rows(text, ',')[1..]
 }
 
 fn compare_with(expected: Model) {
