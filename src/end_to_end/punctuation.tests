@@ -1,0 +1,157 @@
+// Tests of which changes to a text have its line recorded again.
+import csv
+import server/scenarios { CommandResult, run_command, write_file }
+import ../test_helpers/headers
+import ../test_helpers/runs { command, saved_rows, sheet, with_tool }
+
+// Returns the lines that are still to record. Each has a language, its text and an approved take's.
+fn listed_of(pairs: [(Str, Str, Str)]) -> List<Text> {
+  var lines = List<List<Text>>(), log = List<List<Text>>(), voices = Set<List<Text>>()
+  for at, (language, line, recorded) in pairs {
+    lines.push(["{at}", "Owl", language, "", line])
+    log.push(["{at}.wav", "approved", "Owl", language, "", recorded])
+    _ = voices.add(["Owl", language, "Ann"])
+  }
+
+  write_file("script", sheet(headers.script, lines))
+  write_file("takes", sheet(headers.log, log))
+  write_file("cast", sheet(headers.cast, voices.keys()))
+  expect run_command(command).exit_code == 0
+  saved_rows("record-ann.csv").map(row => csv.unescape_formula(row[5]))
+}
+
+test "inches and ranges aren't given the takes of bare numbers" with scenarios {
+  with_tool(() => {
+    write_file(
+      "script",
+      headers.script + """
+        range,Owl,en,,Count 1—5
+        inches,Owl,en,,"6\"\"\"
+        six,Owl,en,,6
+        go,Owl,en,,Ready—3 hops!
+        seven,Owl,en,,7”
+        """,
+    )
+    write_file(
+      "takes",
+      headers.log + """
+        1.wav,approved,Owl,en,,"Count 1, 5"
+        2.wav,approved,Owl,en,,6
+        3.wav,approved,Owl,en,,"Ready, 3 hops."
+        4.wav,approved,Owl,en,,"7\"\"\"
+        """,
+    )
+    expect run_command(command) == CommandResult {
+      stdout: "5 clips needed: 3 reused, 2 to record\n  Ann: 2\n1 take unused\n",
+    }
+
+    expect saved_rows("record-ann.csv").map(row => row[6]) == ["range", "inches"]
+  })
+}
+
+test "a counting lesson is reused when its full stop becomes an exclamation mark" with scenarios {
+  with_tool(() => {
+    write_file("cast", headers.cast + "Owl,en,Ann\nOwl,es-MX,Bo")
+    write_file("lists", headers.word_lists + "n,en,1,1\nn,en,2,2\nn,en,3,3")
+    write_file(
+      "script",
+      headers.script + """
+        count,Owl,en,,Count to \{n}!
+        count,Owl,es-MX,,Cuenta hasta 3. ¡Bien!
+        """,
+    )
+    write_file(
+      "takes",
+      headers.log + """
+        1.wav,approved,Owl,en,,Count to 1.
+        2.wav,approved,Owl,en,,Count to 2.
+        3.wav,approved,Owl,en,,Count to 3.
+        4.wav,approved,Owl,es-MX,,"Cuenta hasta 3, bien."
+        """,
+    )
+    expect run_command(command + " --lists lists") == CommandResult {
+      stdout: "4 clips needed: 4 reused, 0 to record\n  Ann: 0\n  Bo: 0\n0 takes unused\n",
+    }
+  })
+}
+
+test "a decimal point counts, and so does the full stop of a German ordinal" with scenarios {
+  with_tool(() => {
+    write_file("cast", headers.cast + "Owl,en,Ann\nOwl,de,Bo")
+    write_file(
+      "script",
+      headers.script + """
+        half,Owl,en,,Say .5
+        more,Owl,en,,Say 3.5
+        four,Owl,en,,Count to 4.
+        again,Owl,en,,Count to 4!
+        three,Owl,de,,Die 3!
+        """,
+    )
+    write_file(
+      "takes",
+      headers.log + """
+        1.wav,approved,Owl,en,,Say 5
+        2.wav,approved,Owl,en,,Say 3. 5
+        3.wav,approved,Owl,de,,Die 3.
+        """,
+    )
+    expect run_command(command) == CommandResult {
+      stdout: "4 clips needed: 0 reused, 4 to record\n  Ann: 3\n  Bo: 1\n3 takes unused\n",
+    }
+  })
+}
+
+test "dots beside a digit are an ellipsis, and not an ordinal or a decimal point" with scenarios {
+  with_tool(() => {
+    listed = listed_of([
+      ("de", "1... 2... 3...", "1. 2. 3."),
+      ("de", "Zähle bis 3..", "Zähle bis 3…"),
+      ("en", "The answer is...5!", "The answer is .5"),
+      ("en", "3...2...1...Go!", "3... 2... 1... Go!"),
+      ("en", "And....4!", "And 4!"),
+    ])
+    expect listed == ["1... 2... 3...", "The answer is...5!"]
+  })
+}
+
+test "a full-width comma between digits matches only itself" with scenarios {
+  with_tool(() => {
+    listed = listed_of([
+      ("ja", "１００，２００", "１００、２００"),
+      ("ja", "1，200", "1,200"),
+      ("ja", "３，０００！", "３，０００"),
+    ])
+    expect listed == ["１００，２００", "1，200"]
+  })
+}
+
+test "punctuation alone doesn't have a line recorded again" with scenarios {
+  with_tool(() => {
+    listed = listed_of([
+      ("hi", "शाबाश।", "शाबाश!"),
+      ("ar", "مرحبا، صديقي", "مرحبا صديقي"),
+      ("ar", "1،5", "1، 5"),
+      ("en", "Say 'Hello!'", "Say 'Hello'."),
+      ("en", "(Well done!)", "(Well done)"),
+      ("en", "Well,'tis late", "Well 'tis late"),
+    ])
+    expect listed == ["1،5"]
+  })
+}
+
+test "README.md's limits on comparing texts hold" with scenarios {
+  with_tool(() => {
+    listed = listed_of([
+      ("en", "2+2", "2 + 2"),
+      ("en", "'Hello'", "'hello'"),
+      ("en", `2½"`, "2½"),
+      ("en", "1 1/2", "1, 1/2"),
+      ("en", "—5", "5"),
+      ("en", "[—5|minus five]", "5"),
+      ("yo", "Ọ̀rẹ́", "ọ̀rẹ́"),
+      ("fr", "(Bravo !)", "(Bravo)"),
+    ])
+    expect listed == ["2+2", "'Hello'", "[—5|minus five]", "(Bravo !)", "Ọ̀rẹ́"]
+  })
+}
