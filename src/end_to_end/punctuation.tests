@@ -4,101 +4,81 @@ import server/scenarios { CommandResult, run_command, write_file }
 import ../test_helpers/headers
 import ../test_helpers/runs { command, saved_rows, sheet, with_tool }
 
-// Returns the lines that are still to record. Each has a language, its text and an approved take's.
-fn listed_of(pairs: [(Str, Str, Str)]) -> List<Text> {
+// Runs the command on pairs that each have a language, a line's text and an approved take's. A
+// blank text has no row, and an English line may count from 1 to 3 with {n}.
+fn run_on(pairs: [(Str, Str, Str)]) -> CommandResult {
   var lines = List<List<Text>>(), log = List<List<Text>>(), voices = Set<List<Text>>()
   for at, (language, line, recorded) in pairs {
-    lines.push(["{at}", "Owl", language, "", line])
-    log.push(["{at}.wav", "approved", "Owl", language, "", recorded])
+    if line != "" { lines.push(["{at}", "Owl", language, "", line]) }
+    if recorded != "" {
+      log.push(["{at}.wav", "approved", "Owl", language, "", recorded])
+    }
+
     _ = voices.add(["Owl", language, "Ann"])
   }
 
   write_file("script", sheet(headers.script, lines))
   write_file("takes", sheet(headers.log, log))
   write_file("cast", sheet(headers.cast, voices.keys()))
-  expect run_command(command).exit_code == 0
+  write_file("lists", headers.word_lists + "n,en,1,1\nn,en,2,2\nn,en,3,3")
+  run_command(command + " --lists lists")
+}
+
+fn listed_texts() -> List<Text> {
   saved_rows("record-ann.csv").map(row => csv.unescape_formula(row[5]))
+}
+
+// Returns the lines of these pairs that are still to record.
+fn listed_of(pairs: [(Str, Str, Str)]) -> List<Text> {
+  expect run_on(pairs).exit_code == 0
+  listed_texts()
 }
 
 test "inches and ranges aren't given the takes of bare numbers" with scenarios {
   with_tool(() => {
-    write_file(
-      "script",
-      headers.script + """
-        range,Owl,en,,Count 1—5
-        inches,Owl,en,,"6\"\"\"
-        six,Owl,en,,6
-        go,Owl,en,,Ready—3 hops!
-        seven,Owl,en,,7”
-        """,
-    )
-    write_file(
-      "takes",
-      headers.log + """
-        1.wav,approved,Owl,en,,"Count 1, 5"
-        2.wav,approved,Owl,en,,6
-        3.wav,approved,Owl,en,,"Ready, 3 hops."
-        4.wav,approved,Owl,en,,"7\"\"\"
-        """,
-    )
-    expect run_command(command) == CommandResult {
+    finished = run_on([
+      ("en", "Count 1—5", "Count 1, 5"),
+      ("en", `6"`, ""),
+      ("en", "6", "6"),
+      ("en", "Ready—3 hops!", "Ready, 3 hops."),
+      ("en", "7”", `7"`),
+    ])
+    expect finished == CommandResult {
       stdout: "5 clips needed: 3 reused, 2 to record\n  Ann: 2\n1 take unused\n",
     }
 
-    expect saved_rows("record-ann.csv").map(row => row[6]) == ["range", "inches"]
+    expect listed_texts() == ["Count 1—5", `6"`]
   })
 }
 
 test "a counting lesson is reused when its full stop becomes an exclamation mark" with scenarios {
   with_tool(() => {
-    write_file("cast", headers.cast + "Owl,en,Ann\nOwl,es-MX,Bo")
-    write_file("lists", headers.word_lists + "n,en,1,1\nn,en,2,2\nn,en,3,3")
-    write_file(
-      "script",
-      headers.script + """
-        count,Owl,en,,Count to \{n}!
-        count,Owl,es-MX,,Cuenta hasta 3. ¡Bien!
-        """,
-    )
-    write_file(
-      "takes",
-      headers.log + """
-        1.wav,approved,Owl,en,,Count to 1.
-        2.wav,approved,Owl,en,,Count to 2.
-        3.wav,approved,Owl,en,,Count to 3.
-        4.wav,approved,Owl,es-MX,,"Cuenta hasta 3, bien."
-        """,
-    )
-    expect run_command(command + " --lists lists") == CommandResult {
-      stdout: "4 clips needed: 4 reused, 0 to record\n  Ann: 0\n  Bo: 0\n0 takes unused\n",
+    finished = run_on([
+      ("en", `Count to {n}!`, "Count to 1."),
+      ("en", "", "Count to 2."),
+      ("en", "", "Count to 3."),
+      ("es-MX", "Cuenta hasta 3. ¡Bien!", "Cuenta hasta 3, bien."),
+    ])
+    expect finished == CommandResult {
+      stdout: "4 clips needed: 4 reused, 0 to record\n  Ann: 0\n0 takes unused\n",
     }
   })
 }
 
 test "a decimal point counts, and so does the full stop of a German ordinal" with scenarios {
   with_tool(() => {
-    write_file("cast", headers.cast + "Owl,en,Ann\nOwl,de,Bo")
-    write_file(
-      "script",
-      headers.script + """
-        half,Owl,en,,Say .5
-        more,Owl,en,,Say 3.5
-        four,Owl,en,,Count to 4.
-        again,Owl,en,,Count to 4!
-        three,Owl,de,,Die 3!
-        """,
-    )
-    write_file(
-      "takes",
-      headers.log + """
-        1.wav,approved,Owl,en,,Say 5
-        2.wav,approved,Owl,en,,Say 3. 5
-        3.wav,approved,Owl,de,,Die 3.
-        """,
-    )
-    expect run_command(command) == CommandResult {
-      stdout: "4 clips needed: 0 reused, 4 to record\n  Ann: 3\n  Bo: 1\n3 takes unused\n",
+    finished = run_on([
+      ("en", "Say .5", "Say 5"),
+      ("en", "Say 3.5", "Say 3. 5"),
+      ("en", "Count to 4.", ""),
+      ("en", "Count to 4!", ""),
+      ("de", "Die 3!", "Die 3."),
+    ])
+    expect finished == CommandResult {
+      stdout: "4 clips needed: 0 reused, 4 to record\n  Ann: 4\n3 takes unused\n",
     }
+
+    expect listed_texts() == ["Die 3!", "Say .5", "Say 3.5", "Count to 4."]
   })
 }
 
