@@ -14,6 +14,12 @@ fn plan_of(script_rows: Str, log: Str = headers.log) -> Plan {
 
 fn recording_list(plan: Plan, actor: Text) -> Report { render(Tables.of(plan, [actor]))[2] }
 
+// Returns Ann's list, with a take logged in its first row.
+fn filled_in(plan: Plan) -> Text {
+  changes: List<csv.Change> = [:set(2, 0, "new.wav"), :set(2, 1, "approved")]
+  csv.with_changes(recording_list(plan, "Ann").contents, csv.Writer.for_programs(','), changes)
+}
+
 test "the reports of a small plan" {
   plan = plan_of(
     "hi,Hen,en,,Hello!\nwin,Owl,en,,Well done!\nbye,Fox,en,sad,Bye\nend,Owl,en,,well done.",
@@ -113,10 +119,4 @@ test "an opening apostrophe is kept unless a list would have added it" (signs: L
 
   plan = plan_of(for_programs([["a", "Owl", "en", "", "'{rest}"]]))
   expect plan.pairings[0].cue.wording.text.starts_with("'")
-}
-
-// Returns Ann's list, with a take logged in its first row.
-fn filled_in(plan: Plan) -> Text {
-  changes: List<csv.Change> = [:set(2, 0, "new.wav"), :set(2, 1, "approved")]
-  csv.with_changes(recording_list(plan, "Ann").contents, csv.Writer.for_programs(','), changes)
 }

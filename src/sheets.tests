@@ -78,7 +78,7 @@ test "a note that opens with a space is refused, with advice that fits a quoted 
   }
 }
 
-test "other spaces around a cell aren't taken for a stray comma" {
+test "spaces that only pad a cell aren't taken for a stray comma" {
   row = each("1, Hi, fine", "1,Hi, ", "1,Hi ,fine ")
   expect texts_in("id,text,notes\n{row}") == ["Hi"]
 }

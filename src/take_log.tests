@@ -94,7 +94,7 @@ test "a stray comma doesn't cut a take's text short" {
   }
 }
 
-test "nor does it if the rest of the text lands in the column for lines" {
+test "a stray comma is refused even if the rest of the text lands in the column for lines" {
   header = "{headers.log_columns},lines\n"
   expect read(header + "a.wav,approved,Owl,en,,Well done, Sam!") fails Invalid {
     problems: [

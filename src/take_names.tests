@@ -61,7 +61,7 @@ test "a tag is read from the end of a path" {
   expect Tag.of(path) == Tag { code: codes.letter_name, number: Nat.from_u64(12) }
 }
 
-test "any other ending has no tag" {
+test "a path that doesn't end in a code, a number and an extension has no tag" {
   path = each(
     "e3b7e73f5933819a.wav",
     "e3b7e73f5933819a-.wav",

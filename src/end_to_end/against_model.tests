@@ -4,6 +4,7 @@ import ../model { Model }
 import ../test_helpers/headers
 import ../test_helpers/runs { command, saved_rows, sheet, with_audio, with_tool }
 
+// Checks every report and the summary, and that no recording was changed.
 fn compare_with(expected: Model) {
   write_file("script", sheet(headers.script, expected.script_rows()))
   write_file("takes", sheet(headers.log, expected.log_rows()))
@@ -35,19 +36,20 @@ fn compare_with(expected: Model) {
   for (path, contents) in expected.audio_files() { expect read_file("audio/{path}") == contents }
 }
 
-test "the reports and the summary match a simple model" (expected: Model) with scenarios {
+test "a plain run matches the model" (expected: Model) with scenarios {
   with_tool(() => compare_with(Model { ..expected, has_audio: false, is_flat: false }))
 }
 
-test "they match it with an audio folder" (expected: Model) with scenarios {
+test "a run with --audio matches the model" (expected: Model) with scenarios {
   with_tool(() => compare_with(Model { ..expected, has_audio: true, is_flat: false }))
 }
 
-test "they match it with --flat" (expected: Model) with scenarios {
+test "a run with --flat matches the model" (expected: Model) with scenarios {
   with_tool(() => compare_with(Model { ..expected, namesakes: [], is_flat: true }))
 }
 
-test "they match it with --flat when the folder has namesakes" (expected: Model) with scenarios {
+test "a run with --flat matches the model when the folder has namesakes" (expected: Model)
+    with scenarios {
   with_tool(() => compare_with(Model {
     ..expected.with_a_fitting_take(),
     has_audio: true,
@@ -60,10 +62,10 @@ test "--flat is refused just when the model's app could play a wrong file" (expe
   with_tool(() => compare_with(Model { ..expected.with_one_name(), namesakes: [], is_flat: true }))
 }
 
-test "they match it when the log has copies of a take" (expected: Model) with scenarios {
+test "a run matches the model when the log has copies of a take" (expected: Model) with scenarios {
   with_tool(() => compare_with(expected.with_one_code()))
 }
 
-test "they match it for a script that has every kind of line in every voice" with scenarios {
+test "a run matches the model on every kind of line in every voice" with scenarios {
   with_tool(() => compare_with(Model { ..model.every_line(), has_audio: each(false, true) }))
 }

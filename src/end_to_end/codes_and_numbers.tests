@@ -151,7 +151,8 @@ test "a rejected take's unreviewed copy is rejected too, and a retake is listed"
   })
 }
 
-test "so is one without --audio, but an approved copy and the next number stand" with scenarios {
+test "without --audio, a rejection covers an unreviewed copy, but no approved one or retake"
+    with scenarios {
   with_tool(() => {
     write_file("script", hello_and_goodbye + "\ngo,Owl,en,,Off we go!")
     write_file(

@@ -161,7 +161,7 @@ test "the file that a Mac leaves in the folder is dropped" with scenarios {
   })
 }
 
-test "a file isn't replaced by the folder" with scenarios {
+test "an --out that's a file isn't replaced" with scenarios {
   with_tool(() => {
     write_file("plan", "mine")
     expect run_command(command).exit_code == 2
