@@ -1,5 +1,5 @@
-// Tests of the options and the sheets, which run the real main on a simulated machine. Each other
-// topic has a file in src/end_to_end.
+// Tests of the options and of what the sheets say, which run the real main on a simulated machine.
+// Each other topic has a file in src/end_to_end.
 import server/scenarios { CommandResult, read_file, run_command, write_file }
 import ./test_helpers/headers
 import ./test_helpers/runs { command, refusal, saved_rows, with_tool }
@@ -40,6 +40,99 @@ test "an apostrophe that opens a text is part of it" with scenarios {
     }
 
     expect saved_rows("record-ann.csv")[0][5].ends_with("'1' is one")
+  })
+}
+
+test "a template's slots agree in number and gender, and a tagged slot is chosen apart"
+    with scenarios {
+  with_tool(() => {
+    write_file("cast", headers.cast + "Owl,es,Inés")
+    write_file(
+      "lists",
+      """
+        list,language,item,text,plural,m,f,form,gender
+        number,es,1,uno,,un,una,text,
+        number,es,2,dos,,dos,dos,plural,
+        animal,es,cat,gato,gatos,,,,m
+        animal,es,cow,vaca,vacas,,,,f
+        """,
+    )
+    write_file(
+      "script",
+      headers.script + """
+        count,Owl,es,,Veo \{number by animal.gender} \{animal by number.form}.
+        pair,Owl,es,,\{number} y \{number#2}
+        """,
+    )
+    write_file(
+      "takes",
+      headers.log + """
+        1.wav,approved,Owl,es,,Veo una vaca
+        2.wav,approved,Owl,es,,Veo un vaca
+        3.wav,approved,Owl,es,,¡Veo dos gatos!
+        4.wav,unreviewed,Owl,es,,Dos y uno.
+        """,
+    )
+    expect run_command(command + " --lists lists") == CommandResult {
+      stdout: "8 clips needed: 3 reused, 5 to record\n  Inés: 5\n1 take unused\n",
+    }
+
+    expect saved_rows("audio-map.csv").map(row => row[2]) == ["3.wav", "1.wav", "4.wav"]
+  })
+}
+
+test "each sheet may have its own separator, order of columns and case" with scenarios {
+  with_tool(() => {
+    write_file("cast", "Actor|Language|Character\nAnn|en|Owl\n")
+    write_file(
+      "script",
+      "\u{feff}Text;Line;Character;Language;Delivery;Notes\r\n"
+        + "Well done, Sam!;warm;Owl;en;warm;smile\r\n"
+        + "Well done, Sam!;plain;Owl;en;;\r\n"
+        + ";;;;;\r\n"
+        + "Ready?;ask;Owl;en;;\r\n",
+    )
+    write_file(
+      "takes",
+      "status\tfile\tcharacter\tlanguage\tdelivery\ttext\n"
+        + "Approved\t1.wav\tOWL\tEN\tWarm\twell done Sam\n"
+        + "approved\t2.wav\tOwl\ten\t\tReady!\n",
+    )
+    expect run_command(command) == CommandResult {
+      stdout: "3 clips needed: 1 reused, 2 to record\n  Ann: 2\n1 take unused\n",
+    }
+
+    expect saved_rows("audio-map.csv").map(row => row[0]) == ["warm"]
+  })
+}
+
+test "a marked letter fits only a take with its mark, and Turkish tells I from i" with scenarios {
+  with_tool(() => {
+    write_file("cast", headers.cast + "Owl,en,Ann\nOwl,tr,Bo")
+    write_file(
+      "script",
+      headers.script + """
+        name,Owl,en,,[A|name]
+        sound,Owl,en,,[a|sound]
+        i,Owl,en,,[I|name]
+        i,Owl,tr,,[I|name]
+        """,
+    )
+    write_file(
+      "takes",
+      headers.log + """
+        1.wav,approved,Owl,en,,[a|name]
+        2.wav,approved,Owl,en,,a
+        3.wav,rejected,Owl,en,,[a|sound]
+        4.wav,approved,Owl,en,,[i|name]
+        5.wav,approved,Owl,tr,,[i|name]
+        """,
+    )
+    expect run_command(command) == CommandResult {
+      stdout: "4 clips needed: 2 reused, 2 to record\n  Ann: 1\n  Bo: 1\n3 takes unused\n",
+    }
+
+    expect saved_rows("audio-map.csv").map(row => row[2]) == ["1.wav", "4.wav"]
   })
 }
 

@@ -15,9 +15,16 @@ fn look_up_map(folder: Str, paths: [Str]) -> CommandResult {
   run_command("--script script --takes plan/audio-map.csv --cast cast --out check --audio {folder}")
 }
 
-fn same_name(played: Str, other: Str) -> CommandResult {
-  refusal(1, "--flat: \"{played}\" and \"{other}\" have the same name, so rename one")
+// The refusal of these pairs, which each have a path in the map and its namesake's.
+fn same_names(pairs: [(Str, Str)]) -> CommandResult {
+  messages = pairs.map(((played, other)) => {
+    "--flat: \"{played}\" and \"{other}\" have the same name, so rename one"
+  })
+
+  refusal(1, messages.join("\nstill-to-record: "))
 }
+
+fn same_name(played: Str, other: Str) -> CommandResult { same_names([(played, other)]) }
 
 test "a flat map has the names that the app asks for" with scenarios {
   with_tool(() => {
@@ -140,5 +147,65 @@ test "a namesake is harmless if it's found, in a hidden folder or not in the map
       stdout: "2 clips needed: 2 reused, 0 to record\n  Ann: 0\n1 take unused\n"
         + "Audio: 2 found, 0 missing, 2 unknown\n",
     }
+  })
+}
+
+test "a rejected take can't share its retake's name, even without --audio" with scenarios {
+  with_tool(() => {
+    write_file(
+      "takes",
+      headers.log + """
+        monday/hello.wav,rejected,Owl,en,,Hello!
+        tuesday/Hello.WAV,approved,Owl,en,,Hello!
+        """,
+    )
+    expect run_command(command + " --flat") == same_name("tuesday/Hello.WAV", "monday/hello.wav")
+  })
+}
+
+test "twins that leave a take playable still stop --flat, unless the log spells them"
+    with scenarios {
+  with_tool(() => {
+    write_file("script", hello_and_goodbye + "\ngo,Owl,en,,Off we go!")
+    write_file(
+      "takes",
+      headers.log + """
+        en/a.wav,approved,Owl,en,,Hello!
+        ./en/b.wav,approved,Owl,en,,Goodbye!
+        ./en/c.wav,approved,Owl,en,,Off we go!
+        """,
+    )
+    deliver(["en/a.wav", "en/b.wav", "en/c.wav", "en/C.wav"])
+    for empty in ["en/A.wav", "en/B.wav"] { write_file("audio/{empty}", "") }
+    expect run_command(with_audio) == CommandResult {
+      stdout: "3 clips needed: 2 reused, 1 to record\n  Ann: 1\n1 take unused\n"
+        + "Audio: 0 found, 1 missing, 0 unknown\n",
+    }
+
+    expect saved_rows("audio-map.csv").map(row => row[2]) == ["en/a.wav", "./en/c.wav"]
+    expect run_command(with_audio + " --flat") == same_names([
+      ("en/a.wav", "en/A.wav"),
+      ("./en/c.wav", "en/C.wav"),
+      ("./en/c.wav", "en/c.wav"),
+    ])
+  })
+}
+
+test "each clash is listed once, first the takes' in the log's order and then the files'"
+    with scenarios {
+  with_tool(() => {
+    write_file(
+      "takes",
+      headers.log + """
+        z/1.wav,rejected,Owl,en,,Hello!
+        b/1.wav/.,rejected,Owl,en,,Hello!
+        new/1.wav,approved,Owl,en,,Hello!
+        Y\\1.wav,approved,Owl,en,,Good night!
+        """,
+    )
+    deliver(["a/1.wav", "b/1.wav", "c/1.wav", "new/1.wav", "y/1.wav", "z/1.wav"])
+    namesakes = ["z/1.wav", `Y\1.wav`, "a/1.wav", "b/1.wav/.", "c/1.wav"]
+    expect run_command(with_audio + " --flat")
+      == same_names(namesakes.map(other => ("new/1.wav", other)))
   })
 }

@@ -200,6 +200,16 @@ test "new takes in which a status was changed aren't replaced" with scenarios {
   })
 }
 
+test "new takes with a changed status aren't replaced, even before any other report is there"
+    with scenarios {
+  with_tool(() => {
+    file = "ann-{codes.hello}-1.wav"
+    deliver([file])
+    write_file("plan/new-takes.csv", headers.list + "{file},rejected,Owl,en,,Hello!,hi\n")
+    expect run_command(with_audio) == in_the_way("new-takes.csv")
+  })
+}
+
 test "lists with and without names are protected by the same rules" with scenarios {
   (first, second) = (each(command, with_audio), each(command, with_audio))
   with_tool(() => {

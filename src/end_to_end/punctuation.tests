@@ -120,6 +120,17 @@ test "punctuation alone doesn't have a line recorded again" with scenarios {
   })
 }
 
+test "the space before a French exclamation mark counts only inside a bracket" with scenarios {
+  with_tool(() => {
+    listed = listed_of([
+      ("fr", "(Bravo !)", "(Bravo)"),
+      ("fr", "Super !", "Super"),
+      ("en", "Say 'Hello!'; then wave", "Say 'Hello'; then wave"),
+    ])
+    expect listed == ["(Bravo !)"]
+  })
+}
+
 test "README.md's limits on comparing texts hold" with scenarios {
   with_tool(() => {
     listed = listed_of([
