@@ -95,6 +95,8 @@ With `--audio`, the app's build may copy any file in the audio folder, outside h
 - Some texts that sound the same don't match, so the line is recorded again. `2+2` isn't `2 + 2`, `'Hello'` isn't `'hello'`, `Ọ̀rẹ́` isn't `ọ̀rẹ́`, and the French `(Bravo !)` isn't `(Bravo)`.
 - Some that sound different do match. `2½"` fits `2½`, `1 1/2` fits `1, 1/2`, and `—5` fits `5`. So a sign that changes what's said needs a mark, as in `[—5|minus five]`.
 - A text typed as `'-ing' is an ending` loses its first `'`, unless that's doubled.
+- A slip in an item's `list` or `language` silently drops that item's clips, since the item then belongs to another list.
+- A file is found in any folder that isn't hidden, even one called rejected.
 - A link that leaves the audio folder and comes back may count as missing. That includes an absolute one that reaches the folder through another link.
 
 ## What's proved and what's tested

@@ -81,6 +81,15 @@ test "a template's slots agree in number and gender, and a tagged slot is chosen
   })
 }
 
+test "a slip in an item's list or language drops its clips, as README.md warns" with scenarios {
+  with_tool(() => {
+    write_file("lists", headers.word_lists + "pet,en,cat,cat\npets,en,dog,dog\npet,en-US,pig,pig")
+    write_file("script", headers.script + `see,Owl,en,,I see a {pet}`)
+    expect run_command(command + " --lists lists")
+      == CommandResult { stdout: "1 clip needed: 0 reused, 1 to record\n  Ann: 1\n1 take unused\n" }
+  })
+}
+
 test "each sheet may have its own separator, order of columns and case" with scenarios {
   with_tool(() => {
     write_file("cast", "Actor|Language|Character\nAnn|en|Owl\n")

@@ -103,6 +103,15 @@ test "a found take follows the usual rules, and never overrules the log" with sc
   })
 }
 
+test "a file is found even in a folder called rejected, as README.md warns" with scenarios {
+  with_tool(() => {
+    file = "rejected/ann-{codes.hello}-1.wav"
+    deliver([file])
+    expect run_command(with_audio).exit_code == 0
+    expect saved_rows("audio-map.csv").map(row => row[2]) == [file]
+  })
+}
+
 test "delivered takes keep their words when the script changes" with scenarios {
   with_tool(() => {
     write_file("cast", headers.cast + "Owl,en,Ann\nFox,en,Bo")
