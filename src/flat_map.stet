@@ -1,9 +1,9 @@
 // Leaves the folders out of the map, for an app that keeps its recordings in one folder.
 import ./audio_folder { Entry }
 import ./clips { Take }
+import ./file_paths { bare_name_key, name_of }
 import ./pickup { is_file_of, takes_held }
 import ./tables { Rows }
-import ./take_log { file_key }
 
 // Names alone wouldn't tell the app which recordings to play. Each problem gives the paths.
 pub data UnclearNames { problems: List<Text> }
@@ -40,13 +40,15 @@ pub fn check_names(map: Rows, takes: [Take], entries: [Entry]) {
 fn clashing_takes(played_by_name: Map<Text, Size>, takes: [Take]) -> List<Text> {
   proved require every _, at in played_by_name { at < takes.size }
   claim not result.is_empty() or every other in takes {
-    key_of(other.file) returns _
-      and if played_by_name.get(key_of(other.file)) is some(at) { is_harmless(other, takes[at]) }
+    bare_name_key(other.file) returns _
+      and if played_by_name.get(bare_name_key(other.file)) is some(at) {
+        is_harmless(other, takes[at])
+      }
   }
 
   var problems = List<Text>()
   for other in takes {
-    at = played_by_name.get(key_of(other.file)) else continue
+    at = played_by_name.get(bare_name_key(other.file)) else continue
     if not other.is_missing and not can_stand_in(other, takes[at]) {
       problems.push(clash(takes[at].file, other.file))
     }
@@ -58,8 +60,8 @@ fn clashing_takes(played_by_name: Map<Text, Size>, takes: [Take]) -> List<Text> 
 fn clashing_files(played_by_name: Map<Text, Size>, takes: [Take], entries: [Entry]) -> List<Text> {
   claim not result.is_empty() or every entry in entries {
     entry.kind is :folder
-      or (key_of(entry.path) returns _
-        and if played_by_name.get(key_of(entry.path)) is some(at) {
+      or (bare_name_key(entry.path) returns _
+        and if played_by_name.get(bare_name_key(entry.path)) is some(at) {
           is_usable_for(entry, takes[at], takes)
         })
   }
@@ -70,7 +72,7 @@ fn clashing_files(played_by_name: Map<Text, Size>, takes: [Take], entries: [Entr
   var problems = List<Text>()
   for index, entry in entries {
     if entry.kind is :folder { continue }
-    played = takes[played_by_name.get(key_of(entry.path)) else continue]
+    played = takes[played_by_name.get(bare_name_key(entry.path)) else continue]
     match held[index] {
       some(at) if can_stand_in(takes[at], played) => {}
       some(at) => problems.push(clash(played.file, takes[at].file))
@@ -90,14 +92,16 @@ fn first_played_by_name(map: Rows, takes: [Take]) -> Map<Text, Size> {
   claim every _, at in result { at < takes.size }
   claim every logged in takes {
     if any row in map { row.get(2) == logged.file } {
-      key_of(logged.file) returns _ and result.has(key_of(logged.file))
+      bare_name_key(logged.file) returns _ and result.has(bare_name_key(logged.file))
     }
   }
 
   played_files = Set.of(map.map(row => row[2][..]))
   var first_played = Map<Text, Size>()
   for at, logged in takes {
-    if played_files.has(logged.file) { _ = first_played.get_or_insert(key_of(logged.file), at) }
+    if played_files.has(logged.file) {
+      _ = first_played.get_or_insert(bare_name_key(logged.file), at)
+    }
   }
 
   first_played
@@ -106,17 +110,6 @@ fn first_played_by_name(map: Rows, takes: [Take]) -> Map<Text, Size> {
 fn clash(played: Str, other: Str) -> Text {
   "\"{played}\" and \"{other}\" have the same name, so rename one"
 }
-
-fn name_of(path: Str) -> Text {
-  claim path.ends_with(result) and every byte in result.bytes { byte is not '/' | '\\' }
-  claim result == path or path[path.size - result.size - 1] is '/' | '\\'
-
-  slash = path.bytes.find_last_where(byte => byte is '/' | '\\') else return path
-  path[slash + 1..]
-}
-
-// One folder on a Mac or Windows can't hold two names that have the same key.
-fn key_of(path: Str) -> Text { file_key(name_of(path)) }
 
 // The rest of this file defines the terms that the claims use.
 
@@ -172,5 +165,7 @@ spec fn is_harmless(namesake: Take, played: Take) -> Bool {
 }
 
 spec fn names_differ(path: Str, other: Str) -> Bool {
-  key_of(path) returns _ and key_of(other) returns _ and key_of(path) != key_of(other)
+  bare_name_key(path) returns _
+    and bare_name_key(other) returns _
+    and bare_name_key(path) != bare_name_key(other)
 }

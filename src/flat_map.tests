@@ -1,17 +1,6 @@
 import ./take_log
 import ./test_helpers/headers
 
-expect name_of("en/day 1/Hello.wav") == "Hello.wav"
-expect name_of(`Day2\Bye.MP3`) == "Bye.MP3"
-expect name_of("go.wav") == "go.wav"
-
-test "a name is all that follows the last slash or backslash" (folders: Text, text: Text) {
-  name = text.replace("/", "").replace("\\", "")
-  expect name_of(name) == name
-  expect name_of("{folders}/{name}") == name
-  expect name_of("{folders}\\{name}") == name
-}
-
 // Checks a log of which only the first take is in the map.
 fn check(played: Str, other_rows: Str = "", files: [Str] = []) {
   takes = take_log.read(headers.log + "{played},approved,Owl,en,,[a|name]\n{other_rows}")

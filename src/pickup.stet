@@ -2,7 +2,8 @@
 import big { Nat }
 import ./audio_folder { Entry }
 import ./clips { Clip, Cue, Take }
-import ./take_log { file_key, tag_of }
+import ./file_paths { disk_key, file_key }
+import ./take_log { tag_of }
 import ./take_names { Tag, code_of }
 
 pub type Pickup {
@@ -28,7 +29,7 @@ pub fn Pickup.of(cues: [Cue], log: [Take], entries: [Entry]) -> Pickup {
   for entry in entries {
     invariant every pair in numbered { is_found(pair.1, cues, log, entries) }
 
-    key = key_of(entry)
+    key = disk_key(entry.path)
     is_wav = entry.path.lower_ascii().ends_with(".wav")
     if entry.kind is :folder or not is_wav or logged_keys.has(key) { continue }
 
@@ -136,7 +137,7 @@ fn mark_missing(log: [Take], entries: [Entry]) -> List<Take> {
 
     is_playable = entry.kind is :playable
     by_path[entry.path] = is_playable
-    edit are_all_playable = by_key.get_or_insert(key_of(entry), true)
+    edit are_all_playable = by_key.get_or_insert(disk_key(entry.path), true)
     are_all_playable = are_all_playable and is_playable
   }
 
@@ -165,18 +166,14 @@ pub fn takes_held(takes: [Take], entries: [Entry]) -> List<Size?> {
     by_key[file_key(logged.file)] = at
   }
 
-  for entry in entries { spellings.increment(key_of(entry)) }
+  for entry in entries { spellings.increment(disk_key(entry.path)) }
 
   entries.map(entry => {
     if entry.kind is not :playable { return none }
-    key = key_of(entry)
+    key = disk_key(entry.path)
     by_path.get(entry.path) else if spellings.get(key) == 1 { by_key.get(key) } else { none }
   })
 }
-
-// The slashes keep a space at either end from being trimmed, since " a.wav" isn't a.wav on any
-// disk.
-fn key_of(entry: Entry) -> Text { file_key("./{entry.path}/") }
 
 // The rest of this file defines the terms that the claims use.
 
@@ -212,7 +209,9 @@ pub spec fn is_file_of(entry: Entry, file: Str) -> Bool {
     and (entry.path == file or (file_key(file) returns _ and has_key(entry, file_key(file))))
 }
 
-spec fn has_key(entry: Entry, key: Str) -> Bool { key_of(entry) returns _ and key_of(entry) == key }
+spec fn has_key(entry: Entry, key: Str) -> Bool {
+  disk_key(entry.path) returns _ and disk_key(entry.path) == key
+}
 
 // A found take is unreviewed, and has the words of a cue whose code is in its name. No row of the
 // log has that code and number, so a rejected take can't come back as a copy.

@@ -2,8 +2,8 @@
 import csv
 import unicode
 import ./cast
+import ./file_paths
 import ./tables { AudioTables, Rows, Tables }
-import ./take_log
 
 pub data Report { name: Text, contents: Text }
 
@@ -69,7 +69,7 @@ fn for_the_log(rows: Rows) -> Text {
 fn safe_to_paste(file: Str) -> Text {
   is_at_risk = file.bytes is ['=' | '+' | '-' | '@', ..]
     or unicode.trim(file) != file
-    or take_log.is_absolute(file)
+    or file_paths.is_absolute(file)
   if is_at_risk { "./{file}" } else { file }
 }
 

@@ -1,6 +1,6 @@
 // Reads the studio's log of takes.
-import unicode
 import ./clips { Status, Take }
+import ./file_paths { file_key, is_absolute }
 import ./sheets { Mistake }
 import ./take_names { Tag }
 
@@ -116,23 +116,4 @@ fn read_status(word: Str) -> Status {
 
   Status.from_name(word.lower_ascii())
     else fail Mistake { message: "the status \"{word}\" isn't approved, unreviewed or rejected" }
-}
-
-pub fn is_absolute(file: Str) -> Bool {
-  file.replace("\\", "/").bytes is ['/', ..] | ['a'..='z' | 'A'..='Z', ':', '/', ..]
-}
-
-// Gives one key to the spellings of a path that a Mac or Windows takes for the same file.
-pub fn file_key(file: Str) -> Text {
-  path = unicode.name_key(file).replace("\\", "/")
-  var names = List<Str>()
-  for name in path.split('/') {
-    match name {
-      "" | "." => {}
-      ".." if names.last() is some(folder) and folder != ".." => _ = names.pop()
-      else => names.push(name)
-    }
-  }
-
-  names.join("/")
 }

@@ -38,23 +38,6 @@ test "a rejection covers an unreviewed row with its code and number, whatever th
     is :unreviewed
 }
 
-// Each of these leads back to the folder that it starts in.
-table Detour  | path: Str {
-  dot         | "./"
-  slashes     | ".//"
-  backslash   | `.\`
-  down_and_up | "fox/../"
-  two_deep    | `Fox\./old//..\../`
-}
-
-test "a file is the same whichever way leads to it" (first: List<Detour>, second: List<Detour>) {
-  start = each("", "../", "../../", "/")
-  before = first.map(detour => detour.path).join("")
-  after = second.map(detour => detour.path).join("")
-  expect file_key("{start}{before}owl/{after}a.wav") == file_key("{start}owl/a.wav")
-  expect file_key("{before}{each("../", "../../", "owl/")}{after}a.wav") != file_key("a.wav")
-}
-
 test "a path that's absolute or leads out is a mistake only if there's an audio folder" {
   file =
     each("/a.wav", `\\nas\a.wav`, `C:\a.wav`, "d:/a.wav", "..", "../audio/a.wav", `x\..\..\a.wav`)
