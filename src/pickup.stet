@@ -3,7 +3,6 @@ import big { Nat }
 import ./audio_folder { Entry }
 import ./clips { Clip, Cue, Take }
 import ./file_paths { disk_key, file_key }
-import ./take_log { tag_of }
 import ./take_names { Tag, code_of }
 
 pub type Pickup {
@@ -67,12 +66,13 @@ pub fn Pickup.next_tag(self, clip: Clip) -> Tag {
 
 fn tags_in_log(log: [Take]) -> Set<Tag> {
   claim every logged in log {
-    tag_of(logged.file) returns _ and if tag_of(logged.file) is some(tag) { result.has(tag) }
+    Tag.of_logged(logged.file) returns _
+      and if Tag.of_logged(logged.file) is some(tag) { result.has(tag) }
   }
 
   var tags = Set<Tag>()
   for logged in log {
-    if tag_of(logged.file) is some(tag) { _ = tags.add(tag) }
+    if Tag.of_logged(logged.file) is some(tag) { _ = tags.add(tag) }
   }
 
   tags
@@ -226,12 +226,13 @@ spec fn is_found(new: Take, cues: [Cue], log: [Take], entries: [Entry]) -> Bool 
     and Tag.of(new.file) returns _
     and Tag.of(new.file) is some(tag)
     and has_code(new.clip, tag.code)
-    and every logged in log { tag_of(logged.file) returns _ and tag_of(logged.file) != tag }
+    and tag.is_unlogged(log)
 }
 
 spec fn Pickup.knows_used_numbers(self, log: [Take], entries: [Entry]) -> Bool {
   (every logged in log {
-    tag_of(logged.file) returns _ and if tag_of(logged.file) is some(tag) { @is_used_up(tag) }
+    Tag.of_logged(logged.file) returns _
+      and if Tag.of_logged(logged.file) is some(tag) { @is_used_up(tag) }
   })
     and every entry in entries {
       Tag.of(entry.path) returns _ and if Tag.of(entry.path) is some(tag) { @is_used_up(tag) }

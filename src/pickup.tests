@@ -1,5 +1,6 @@
 import ./audio_folder { Kind }
 import ./clips { Wording }
+import ./take_log
 import ./test_helpers/codes { hello }
 import ./test_helpers/headers
 

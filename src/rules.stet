@@ -9,7 +9,7 @@ import ./pickup { Pickup, is_there }
 import ./tables {
   Rows, Tables, are_named, asks_for, is_list_for, is_name_for, lists_in_order, plays, shows,
 }
-import ./take_log { has_no_rejected_copy, tag_of }
+import ./take_log { has_no_rejected_copy }
 import ./take_names { Tag }
 
 part proofs/rules
@@ -176,9 +176,7 @@ spec fn is_cleared(file: Str, log: [Take]) -> Bool {
 }
 
 spec fn has_unlogged_tag(file: Str, log: [Take]) -> Bool {
-  Tag.of(file) returns _
-    and Tag.of(file) is some(tag)
-    and every logged in log { tag_of(logged.file) returns _ and tag_of(logged.file) != tag }
+  Tag.of(file) returns _ and Tag.of(file) is some(tag) and tag.is_unlogged(log)
 }
 
 // Rule 10. Each file in the map was seen in the audio folder, and wasn't empty.
@@ -221,7 +219,7 @@ pub spec fn offers_only_new_names(
 }
 
 spec fn is_new(tag: Tag, log: [Take], entries: [Entry]) -> Bool {
-  (every logged in log { tag_of(logged.file) returns _ and tag_of(logged.file) != tag })
+  tag.is_unlogged(log)
     and every entry in entries { Tag.of(entry.path) returns _ and Tag.of(entry.path) != tag }
 }
 

@@ -54,7 +54,9 @@ pub fn read(text: Str, has_audio_folder: Bool = false) -> List<Take> {
 // Files that have one code and number are copies of one take, so a rejection covers all of them
 // that haven't been reviewed.
 fn reject_copies(take log: List<Take>) -> List<Take> {
-  claim every logged in result { logged.status is :approved or tag_of(logged.file) returns _ }
+  claim every logged in result {
+    logged.status is :approved or Tag.of_logged(logged.file) returns _
+  }
 
   // Just those copies change, and only in their status.
   claim result.size == (old log).size
@@ -72,7 +74,9 @@ fn reject_copies(take log: List<Take>) -> List<Take> {
 
   rejected = rejected_tags(log)
   for edit logged in log {
-    if logged.status is :unreviewed and tag_of(logged.file) is some(tag) and rejected.has(tag) {
+    if logged.status is :unreviewed
+        and Tag.of_logged(logged.file) is some(tag)
+        and rejected.has(tag) {
       logged.status = :rejected
     }
   }
@@ -83,29 +87,30 @@ fn reject_copies(take log: List<Take>) -> List<Take> {
 fn rejected_tags(log: [Take]) -> Set<Tag> {
   claim every logged in log {
     logged.status is not :rejected
-      or (tag_of(logged.file) returns _ and if tag_of(logged.file) is some(tag) { result.has(tag) })
+      or (Tag.of_logged(logged.file) returns _
+        and if Tag.of_logged(logged.file) is some(tag) { result.has(tag) })
   }
 
   claim every tag in result {
-    any logged in log { logged.status is :rejected and tag_of(logged.file) == tag }
+    any logged in log {
+      logged.status is :rejected and Tag.of_logged(logged.file) == tag
+    }
   }
 
   var tags = Set<Tag>()
   for logged in log {
-    if logged.status is :rejected and tag_of(logged.file) is some(tag) { _ = tags.add(tag) }
+    if logged.status is :rejected and Tag.of_logged(logged.file) is some(tag) { _ = tags.add(tag) }
   }
 
   tags
 }
 
-pub fn tag_of(file: Str) -> Tag? { Tag.of(file_key(file)) }
-
 pub spec fn has_no_rejected_copy(logged: Take, log: [Take]) -> Bool {
-  tag_of(logged.file) returns _
-    and if tag_of(logged.file) is some(tag) {
+  Tag.of_logged(logged.file) returns _
+    and if Tag.of_logged(logged.file) is some(tag) {
       every other in log {
         other.status is not :rejected
-          or (tag_of(other.file) returns _ and tag_of(other.file) != tag)
+          or (Tag.of_logged(other.file) returns _ and Tag.of_logged(other.file) != tag)
       }
     }
 }

@@ -5,7 +5,8 @@ import codec
 import sha256
 import system
 import ./cast
-import ./clips { Clip }
+import ./clips { Clip, Take }
+import ./file_paths { file_key }
 
 const code_digits = 16
 
@@ -28,7 +29,8 @@ pub fn code_of(clip: Clip) -> Text {
 // They're in lower case, so none has an N of its own.
 fn on_one_line(name: Str) -> Text { name.replace("\n", "N") }
 
-// Returns none unless the path ends in CODE-N, a dot and an extension, in any case.
+// Reads the tag of a path in the audio folder. Returns none unless the path ends in CODE-N, a dot
+// and an extension, in any case.
 pub fn Tag.of(path: Str) -> Tag? {
   lower = path.lower_ascii()
   (stem, extension) = lower.cut_last('.')
@@ -43,8 +45,18 @@ pub fn Tag.of(path: Str) -> Tag? {
   Tag { code, number: try Nat.parse_decimal(try digits, system.no_limit) }
 }
 
+// Reads the tag of a path in the log, which may spell its file in other ways, as in "CODE-1.wav/.".
+pub fn Tag.of_logged(file: Str) -> Tag? { Tag.of(file_key(file)) }
+
 fn is_extension(text: Str) -> Bool {
   not text.is_empty() and text.bytes.all(byte => byte.is_letter() or byte.is_digit())
 }
 
 pub fn Tag.file_name(self, actor: Str) -> Text { "{cast.slug(actor)}-{@code}-{@number}.wav" }
+
+// Whether no row of the log has this code and number.
+pub spec fn Tag.is_unlogged(self, log: [Take]) -> Bool {
+  every logged in log {
+    Tag.of_logged(logged.file) returns _ and Tag.of_logged(logged.file) != self
+  }
+}
