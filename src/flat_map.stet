@@ -2,8 +2,8 @@
 import ./audio_folder { Entry }
 import ./clips { Take }
 import ./file_paths { bare_name_key, name_of }
-import ./pickup { is_file_of, takes_held }
 import ./tables { Rows }
+import ./take_files { is_file_of, takes_held }
 
 // Names alone wouldn't tell the app which recordings to play. Each problem gives the paths.
 pub data UnclearNames { problems: List<Text> }

@@ -3,6 +3,7 @@ import big { Nat }
 import ./audio_folder { Entry }
 import ./clips { Clip, Cue, Take }
 import ./file_paths { disk_key, file_key }
+import ./take_files { is_there, mark_missing }
 import ./take_names { Tag, code_of }
 
 pub type Pickup {
@@ -119,62 +120,6 @@ fn first_cue_by_code(cues: [Cue]) -> Map<Text, Size> {
   first_cues
 }
 
-fn mark_missing(log: [Take], entries: [Entry]) -> List<Take> {
-  claim result.size == log.size
-  claim every at, logged in log {
-    result[at] == Take { ..logged, is_missing: result[at].is_missing }
-  }
-
-  claim every logged in result { logged.is_missing or is_there(logged.file, entries) }
-
-  // Where a disk tells A.wav from a.wav, the app might play either, unless the log spells one out.
-  var by_path = Map<Text, Bool>(), by_key = Map<Text, Bool>()
-  for entry in entries {
-    invariant every path, is_playable in by_path { not is_playable or is_there(path, entries) }
-    invariant every key, is_playable in by_key {
-      not is_playable or any other in entries { other.kind is :playable and has_key(other, key) }
-    }
-
-    is_playable = entry.kind is :playable
-    by_path[entry.path] = is_playable
-    edit are_all_playable = by_key.get_or_insert(disk_key(entry.path), true)
-    are_all_playable = are_all_playable and is_playable
-  }
-
-  log.map(logged => {
-    is_playable = by_path.get(logged.file) else by_key.get(file_key(logged.file)) else false
-    Take { ..logged, is_missing: not is_playable }
-  })
-}
-
-// Returns the position of the take that each entry holds, if it holds one. A row of the log is for
-// one file, so of twins such as A.wav and a.wav, only one that's spelled as in the log is its take.
-pub fn takes_held(takes: [Take], entries: [Entry]) -> List<Size?> {
-  claim result.size == entries.size
-  claim every at, entry in entries {
-    if result[at] is some(held) { held < takes.size and is_file_of(entry, takes[held].file) }
-  }
-
-  var by_path = Map<Text, Size>(), by_key = Map<Text, Size>(), spellings = Map<Text, Int>()
-  for at, logged in takes {
-    invariant every path, held in by_path { held < at and takes[held].file == path }
-    invariant every key, held in by_key {
-      held < at and file_key(takes[held].file) returns _ and file_key(takes[held].file) == key
-    }
-
-    by_path[logged.file] = at
-    by_key[file_key(logged.file)] = at
-  }
-
-  for entry in entries { spellings.increment(disk_key(entry.path)) }
-
-  entries.map(entry => {
-    if entry.kind is not :playable { return none }
-    key = disk_key(entry.path)
-    by_path.get(entry.path) else if spellings.get(key) == 1 { by_key.get(key) } else { none }
-  })
-}
-
 // The rest of this file defines the terms that the claims use.
 
 pub spec fn Pickup.is_of(self, cues: [Cue], log: [Take], entries: [Entry]) -> Bool {
@@ -197,20 +142,6 @@ spec fn Pickup.keeps_the_log(self, log: [Take]) -> Bool {
 
 spec fn Pickup.notices_missing_files(self, entries: [Entry]) -> Bool {
   every logged in @takes { logged.is_missing or is_there(logged.file, entries) }
-}
-
-// Whether the folder has a file that can be played at this path, as the log compares paths.
-pub spec fn is_there(file: Str, entries: [Entry]) -> Bool {
-  any entry in entries { is_file_of(entry, file) }
-}
-
-pub spec fn is_file_of(entry: Entry, file: Str) -> Bool {
-  entry.kind is :playable
-    and (entry.path == file or (file_key(file) returns _ and has_key(entry, file_key(file))))
-}
-
-spec fn has_key(entry: Entry, key: Str) -> Bool {
-  disk_key(entry.path) returns _ and disk_key(entry.path) == key
 }
 
 // A found take is unreviewed, and has the words of a cue whose code is in its name. No row of the

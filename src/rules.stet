@@ -5,10 +5,11 @@ import ./cast { Cast }
 import ./clips { Clip, Cue, Take, Wording }
 import ./flat_map
 import ./matching { Plan }
-import ./pickup { Pickup, is_there }
+import ./pickup { Pickup }
 import ./tables {
   Rows, Tables, are_named, asks_for, is_list_for, is_name_for, lists_in_order, plays, shows,
 }
+import ./take_files { is_there }
 import ./take_log { has_no_rejected_copy }
 import ./take_names { Tag }
 

@@ -131,6 +131,17 @@ test "a file that's neither logged nor found can't share a name in the map" with
   })
 }
 
+test "a found take doesn't vouch for a second file that has its key" with scenarios {
+  // The log would trim the space and fold the ligature, but only the first name has a code.
+  found = " d/{codes.say_4}-1.wav"
+  unknown = "d/{codes.say_4.replace("ff", "\u{fb00}")}-1.wav"
+  with_tool(() => {
+    write_file("script", headers.script + "four,Owl,en,,Say 4")
+    deliver([found, unknown])
+    expect run_command(with_audio + " --flat") == same_name(found, unknown)
+  })
+}
+
 test "a namesake is harmless if it's found, in a hidden folder or not in the map" with scenarios {
   with_tool(() => {
     write_file("script", hello_and_goodbye)

@@ -6,6 +6,7 @@ pub const hello = "d42bac21880122d4"        // Hello!
 pub const goodbye = "a323e483f61b1691"      // Goodbye!
 pub const off_we_go = "62eb676264b95041"    // Off we go!
 pub const count_to_2 = "c32894da253a6b05"   // Count to 2.
+pub const say_4 = "84a12eb56b9cfffc"        // Say 4
 pub const countdown = "1909119f6bf61f81"    // 3...2...1...Go!
 pub const well_done = "879146657a4d9e06"    // Well done! (warm)
 pub const letter_name = "e3b7e73f5933819a"  // Is it [A|name]? (the Fox, slow)
