@@ -31,20 +31,14 @@ pub fn check_names(map: Rows, takes: [Take], entries: [Entry]) {
   }
 
   problems += clashing_takes(played_by_name, takes)
-  problems += clashing_files(played_by_name, takes, entries)
-
-  // A take whose file is there clashes both as a take and as a file.
-  if not problems.is_empty() { fail UnclearNames { problems: Set.of(problems).keys() } }
+  problems += other_clashing_files(played_by_name, takes, entries)
+  if not problems.is_empty() { fail UnclearNames { problems } }
 }
 
+// Judges each take that isn't missing, by the name that its path ends in.
 fn clashing_takes(played_by_name: Map<Text, Size>, takes: [Take]) -> List<Text> {
   proved require every _, at in played_by_name { at < takes.size }
-  claim not result.is_empty() or every other in takes {
-    bare_name_key(other.file) returns _
-      and if played_by_name.get(bare_name_key(other.file)) is some(at) {
-        is_harmless(other, takes[at])
-      }
-  }
+  claim not result.is_empty() or has_harmless_namesakes(played_by_name, takes)
 
   var problems = List<Text>()
   for other in takes {
@@ -57,13 +51,22 @@ fn clashing_takes(played_by_name: Map<Text, Size>, takes: [Take]) -> List<Text> 
   problems
 }
 
-fn clashing_files(played_by_name: Map<Text, Size>, takes: [Take], entries: [Entry]) -> List<Text> {
-  claim not result.is_empty() or every entry in entries {
-    entry.kind is :folder
-      or (bare_name_key(entry.path) returns _
-        and if played_by_name.get(bare_name_key(entry.path)) is some(at) {
-          is_usable_for(entry, takes[at], takes)
-        })
+// Judges the files that `clashing_takes` hasn't: those that hold no take, and those whose take has
+// a path that ends in another name, as "a.wav/." does.
+fn other_clashing_files(
+  played_by_name: Map<Text, Size>,
+  takes: [Take],
+  entries: [Entry],
+) -> List<Text> {
+  proved require every _, at in played_by_name { at < takes.size }
+  claim if result.is_empty() and has_harmless_namesakes(played_by_name, takes) {
+    every entry in entries {
+      entry.kind is :folder
+        or (bare_name_key(entry.path) returns _
+          and if played_by_name.get(bare_name_key(entry.path)) is some(at) {
+            is_usable_for(entry, takes[at], takes)
+          })
+    }
   }
 
   if entries.is_empty() { return [] }
@@ -72,9 +75,10 @@ fn clashing_files(played_by_name: Map<Text, Size>, takes: [Take], entries: [Entr
   var problems = List<Text>()
   for index, entry in entries {
     if entry.kind is :folder { continue }
-    played = takes[played_by_name.get(bare_name_key(entry.path)) else continue]
+    name = bare_name_key(entry.path)
+    played = takes[played_by_name.get(name) else continue]
     match held[index] {
-      some(at) if can_stand_in(takes[at], played) => {}
+      some(at) if can_stand_in(takes[at], played) or bare_name_key(takes[at].file) == name => {}
       some(at) => problems.push(clash(played.file, takes[at].file))
       none => problems.push(clash(played.file, entry.path))
     }
@@ -160,6 +164,16 @@ spec fn is_usable_for(entry: Entry, played: Take, takes: [Take]) -> Bool {
   }
 }
 
+spec fn has_harmless_namesakes(played_by_name: Map<Text, Size>, takes: [Take]) -> Bool {
+  every other in takes {
+    bare_name_key(other.file) returns _
+      and if played_by_name.get(bare_name_key(other.file)) is some(at) {
+        at < takes.size and is_harmless(other, takes[at])
+      }
+  }
+}
+
+// This is kept apart from `can_stand_in`, which it checks, so that one slip can't change both.
 spec fn is_harmless(namesake: Take, played: Take) -> Bool {
   namesake.is_missing or (namesake.status is not :rejected and namesake.clip == played.clip)
 }
