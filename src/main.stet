@@ -9,6 +9,7 @@ import ./cast { Cast }
 import ./clips { Cue, Take }
 import ./flat_map
 import ./matching
+import ./old_reports
 import ./output
 import ./pickup { Pickup }
 import ./reports
@@ -161,9 +162,10 @@ fn flatten(take map: Rows, takes: [Take], pickup: Pickup?) -> Rows {
 fn save(out: cli.File, files: [reports.Report]) {
   output.save(out.path(), files) catch e {
     fail match e {
-      output.ForeignFile(file) if reports.is_nobodys_list(file.name, files) => Failure.cant_start(
-        "won't replace {out.text()}: \"{file.name}\" isn't the list of anyone in the cast, so move or delete it first"
-      )
+      output.ForeignFile(file) if old_reports.is_nobodys_list(file.name, files) =>
+        Failure.cant_start(
+          "won't replace {out.text()}: \"{file.name}\" isn't the list of anyone in the cast, so move or delete it first"
+        )
       output.ForeignFile(file) => Failure.cant_start(
         "won't replace {out.text()}: \"{file.name}\" isn't a report or has been edited, so move it first"
       )

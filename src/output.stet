@@ -2,6 +2,7 @@
 import file_trees
 import io
 import system
+import ./old_reports
 import ./reports { Report }
 
 // The folder holds something that replacing it would destroy.
@@ -68,20 +69,20 @@ fn is_replaceable(folder: Path, entry: io.Entry, files: [Report]) -> Bool {
   // It's a plain file with a report's name, or a .DS_Store.
   claim if succeeds and result {
     entry.stat.kind is :file
-      and (entry.name == ".DS_Store" or reports.header_for(entry.name) is not none)
+      and (entry.name == ".DS_Store" or old_reports.kind_of(entry.name) is not none)
   }
 
   // A report is read, unless it has gone, and nobody has logged a take in it.
   claim if succeeds and result and entry.name != ".DS_Store" {
     io.read failed io.Error { reason: :missing, .. }
-      or any io.read(_) returned contents { reports.is_untouched(entry.name, contents) }
+      or any io.read(_) returned contents { old_reports.is_untouched(entry.name, contents) }
   }
 
   // A recording list that has rows only gives way to a new one of the same name.
   claim if succeeds and result and entry.name.starts_with("record-") {
     files.any(file => file.name == entry.name)
       or io.read failed io.Error { reason: :missing, .. }
-      or any io.read(_) returned contents { reports.is_empty_list(contents) }
+      or any io.read(_) returned contents { old_reports.is_empty_list(contents) }
   }
 
   // What's read is that report, and not another file.
@@ -90,14 +91,14 @@ fn is_replaceable(folder: Path, entry: io.Entry, files: [Report]) -> Bool {
   if entry.stat.kind is not :file { return false }
   if entry.name == ".DS_Store" { return true }  // A Mac leaves this in a folder that it has shown.
 
-  if reports.header_for(entry.name) is none { return false }
+  if old_reports.kind_of(entry.name) is none { return false }
 
   // Another run may have just replaced the folder.
   contents = io.read(path_of(folder, entry)) catch io.Error { reason: :missing, .. } { return true }
 
-  if reports.is_nobodys_list(entry.name, files) and not reports.is_empty_list(contents) {
+  if old_reports.is_nobodys_list(entry.name, files) and not old_reports.is_empty_list(contents) {
     return false
   }
 
-  reports.is_untouched(entry.name, contents)
+  old_reports.is_untouched(entry.name, contents)
 }

@@ -7,22 +7,24 @@ import ./tables { AudioTables, Rows, Tables }
 
 pub data Report { name: Text, contents: Text }
 
-const map_name = "audio-map.csv"
-const map_header = "line,items,file,status,character,language,delivery,text\n"
+pub const map_name = "audio-map.csv"
+pub const map_header = "line,items,file,status,character,language,delivery,text\n"
 
-const unused_name = "unused-takes.csv"
-const unused_header = "file,reason,character,language,delivery,text\n"
+pub const unused_name = "unused-takes.csv"
+pub const unused_header = "file,reason,character,language,delivery,text\n"
 
 // A recording list starts with the take log's columns, so that its rows can be filled in and pasted
 // there. Excel needs the byte-order mark to show accents.
-const list_prefix = "record-"
-const list_header = "\u{feff}file,status,character,language,delivery,text,lines\n"
-const named_list_header = "\u{feff}file,status,character,language,delivery,text,lines,save as,why\n"
+pub const list_prefix = "record-"
+pub const list_header = "\u{feff}file,status,character,language,delivery,text,lines\n"
 
-const new_name = "new-takes.csv"  // It has a recording list's columns.
+pub const named_list_header =
+  "\u{feff}file,status,character,language,delivery,text,lines,save as,why\n"
 
-const unknown_name = "unknown-files.csv"
-const unknown_header = "file\n"
+pub const new_takes_name = "new-takes.csv"  // It has a recording list's columns.
+
+pub const unknown_name = "unknown-files.csv"
+pub const unknown_header = "file\n"
 
 pub fn render(tables: Tables) -> List<Report> {
   var reports: List<Report> = [
@@ -36,7 +38,11 @@ pub fn render(tables: Tables) -> List<Report> {
   }
 
   if tables.audio is some(audio) {
-    reports.push(Report { name: new_name, contents: list_header + for_the_log(audio.new_takes) })
+    reports.push(Report {
+      name: new_takes_name,
+      contents: list_header + for_the_log(audio.new_takes),
+    })
+
     reports.push(Report {
       name: unknown_name,
       contents: unknown_header + for_programs(audio.unknown_files),
@@ -76,62 +82,6 @@ fn safe_to_paste(file: Str) -> Text {
 fn encode(take writer: csv.Writer, rows: Rows) -> Text {
   for row in rows { writer.write_row(row) }
   writer.take_text()
-}
-
-// Returns how a report with this name begins, or none if no report has such a name. A recording
-// list may have `named_list_header` instead.
-pub fn header_for(name: Str) -> Text? {
-  if name == map_name { return map_header }
-  if name == unused_name { return unused_header }
-  if name == new_name { return list_header }
-  if name == unknown_name { return unknown_header }
-
-  actor = try (try name.strip_prefix(list_prefix)).strip_suffix(".csv")
-  if actor == cast.slug(actor) { list_header } else { none }
-}
-
-// Whether a file is a report that still has its columns, and in which nobody has logged a take or
-// changed a status.
-pub fn is_untouched(name: Str, contents: [u8]) -> Bool {
-  claim if result and name.starts_with(list_prefix) {
-    contents.utf8() is some(text)
-      and list_body(text) is some(body)
-      and csv.rows(body, ',') returns rows
-      and every row in rows { row.size >= 2 and row[0] == "" and row[1] == "" }
-  }
-
-  claim if result and name == "new-takes.csv" {
-    contents.utf8() is some(text)
-      and text.strip_prefix(list_header) is some(body)
-      and csv.rows(body, ',') returns rows
-      and every row in rows { row.size >= 2 and row[1] == "unreviewed" }
-  }
-
-  header = header_for(name) else return false
-  text = contents.utf8() else return false
-  if header != list_header { return text.starts_with(header) }
-
-  body =
-    (if name == new_name { text.strip_prefix(header) } else { list_body(text) }) else return false
-  rows = csv.rows(body, ',') catch _ { return false }
-  if name == new_name { return rows.all(row => row is [_, "unreviewed", ..]) }
-  rows.all(row => row is ["", "", ..])
-}
-
-// Returns what follows the header of a recording list, which was made with or without --audio.
-fn list_body(text: Str) -> Str? {
-  text.strip_prefix(list_header) else text.strip_prefix(named_list_header)
-}
-
-// Whether a file is named like a recording list, and none of these reports would take its place.
-pub fn is_nobodys_list(name: Str, files: [Report]) -> Bool {
-  name.starts_with(list_prefix) and name.ends_with(".csv") and files.all(file => file.name != name)
-}
-
-pub fn is_empty_list(contents: [u8]) -> Bool {
-  contents.utf8() is some(text)
-    and list_body(text) is some(body)
-    and body.bytes.all(byte => byte is '\n' | '\r')
 }
 
 pub fn summary(tables: Tables) -> Text {

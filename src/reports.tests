@@ -1,6 +1,7 @@
 import ./cast { Cast }
 import ./clips { Cue, Wording }
 import ./matching { Plan }
+import ./old_reports
 import ./script
 import ./take_log
 import ./test_helpers/headers
@@ -67,17 +68,10 @@ test "a list that's filled in and logged leaves nothing to record" {
   expect plan_of(row, filled_in(plan_of(row))).to_record.is_empty()
 }
 
-test "a list that can't be read may have takes in it" {
-  row = ",,Owl,en,,Hi,a\n"
-  expect is_untouched("record-ann.csv", headers.list + row)
-  expect not is_untouched("record-ann.csv", headers.list + row + "\"1.wav")
-  expect not is_untouched("record-ann.csv", concat([headers.list, row, [0xe9]]))
-  expect not is_untouched("record-ann.csv", (headers.list + row).replace(",", ";"))
-  expect not is_untouched("notes.csv", headers.list + row)
-}
-
 test "the next run knows any actor's list for a report" (actor: Text) {
-  expect header_for(recording_list(plan_of(""), actor).name) == headers.list
+  list = recording_list(plan_of(""), actor)
+  expect old_reports.kind_of(list.name) == :recording_list
+  expect old_reports.is_untouched(list.name, list.contents)
 }
 
 // The signs that a spreadsheet, or the guard against its formulas, treats specially.
