@@ -1,6 +1,7 @@
 // Leaves the folders out of the map, for an app that keeps its recordings in one folder.
 import ./audio_folder { Entry }
 import ./clips { Take }
+import ./columns { MapColumn }
 import ./file_paths { bare_name_key, name_of }
 import ./tables { Rows }
 import ./take_files { is_file_of, takes_held }
@@ -11,7 +12,7 @@ pub data UnclearNames { problems: List<Text> }
 pub fn without_folders(take map: Rows) -> Rows {
   claim is_flat_copy(result, old map)
 
-  for edit row in map { row[2] = name_of(row[2]) }
+  for edit row in map { row[Int(MapColumn.file)] = name_of(row[Int(MapColumn.file)]) }
   map
 }
 
@@ -95,12 +96,12 @@ fn can_stand_in(other: Take, played: Take) -> Bool {
 fn first_played_by_name(map: Rows, takes: [Take]) -> Map<Text, Size> {
   claim every _, at in result { at < takes.size }
   claim every logged in takes {
-    if any row in map { row.get(2) == logged.file } {
+    if any row in map { row.get(Int(MapColumn.file)) == logged.file } {
       bare_name_key(logged.file) returns _ and result.has(bare_name_key(logged.file))
     }
   }
 
-  played_files = Set.of(map.map(row => row[2][..]))
+  played_files = Set.of(map.map(row => row[Int(MapColumn.file)][..]))
   var first_played = Map<Text, Size>()
   for at, logged in takes {
     if played_files.has(logged.file) {
@@ -121,7 +122,11 @@ fn clash(played: Str, other: Str) -> Text {
 pub spec fn is_flat_copy(flat: Rows, map: Rows) -> Bool {
   flat.size == map.size and every at, row in map {
     flat[at].size == row.size and every column, cell in row {
-      if column == 2 { is_name_of(flat[at][column], cell) } else { flat[at][column] == cell }
+      if column == Int(MapColumn.file) {
+        is_name_of(flat[at][column], cell)
+      } else {
+        flat[at][column] == cell
+      }
     }
   }
 }
@@ -134,7 +139,7 @@ pub spec fn is_name_of(name: Str, path: Str) -> Bool {
 // or that are missing.
 pub spec fn has_clear_names(map: Rows, takes: [Take]) -> Bool {
   every played in takes {
-    if not played.is_missing and any row in map { row.get(2) == played.file } {
+    if not played.is_missing and any row in map { row.get(Int(MapColumn.file)) == played.file } {
       every other in takes {
         names_differ(played.file, other.file) or is_harmless(other, played)
       }
@@ -145,7 +150,7 @@ pub spec fn has_clear_names(map: Rows, takes: [Take]) -> Bool {
 // Whether each file that has the name of a take in the map is a usable take of the same clip.
 pub spec fn names_only_usable_files(map: Rows, takes: [Take], entries: [Entry]) -> Bool {
   every played in takes {
-    if not played.is_missing and any row in map { row.get(2) == played.file } {
+    if not played.is_missing and any row in map { row.get(Int(MapColumn.file)) == played.file } {
       every entry in entries {
         entry.kind is :folder
           or names_differ(played.file, entry.path)

@@ -2,10 +2,10 @@
 // replace.
 import csv
 import ./cast
-import ./reports {
-  Report, list_header, list_prefix, map_header, map_name, named_list_header, new_takes_name,
-  unknown_header, unknown_name, unused_header, unused_name,
+import ./columns {
+  ListColumn, list_header, map_header, named_list_header, unknown_header, unused_header,
 }
+import ./reports { Report, list_prefix, map_name, new_takes_name, unknown_name, unused_name }
 
 pub type Kind = audio_map | unused_takes | recording_list | new_takes | unknown_files
 
@@ -26,23 +26,31 @@ pub fn is_untouched(name: Str, contents: [u8]) -> Bool {
   claim if result and name.starts_with(list_prefix) {
     body_of(:recording_list, contents) is some(body)
       and csv.rows(body, ',') returns rows
-      and every row in rows { row.size >= 2 and row[0] == "" and row[1] == "" }
+      and every row in rows {
+        row.get(Int(ListColumn.file)) == "" and row.get(Int(ListColumn.status)) == ""
+      }
   }
 
   claim if result and name == "new-takes.csv" {
     body_of(:new_takes, contents) is some(body)
       and csv.rows(body, ',') returns rows
-      and every row in rows { row.size >= 2 and row[1] == "unreviewed" }
+      and every row in rows { row.get(Int(ListColumn.status)) == "unreviewed" }
   }
 
   kind = kind_of(name) else return false
   body = body_of(kind, contents) else return false
   match kind {
     :audio_map | :unused_takes | :unknown_files => true
-    :recording_list => rows_of(body) is some(rows) and rows.all(row => row is ["", "", ..])
-    :new_takes => rows_of(body) is some(rows) and rows.all(row => row is [_, "unreviewed", ..])
+    :recording_list => rows_of(body) is some(rows) and rows.all(row => is_unfilled(row))
+    :new_takes => rows_of(body) is some(rows) and rows.all(row => is_unreviewed(row))
   }
 }
+
+fn is_unfilled(row: [Text]) -> Bool {
+  row.get(Int(ListColumn.file)) == "" and row.get(Int(ListColumn.status)) == ""
+}
+
+fn is_unreviewed(row: [Text]) -> Bool { row.get(Int(ListColumn.status)) == "unreviewed" }
 
 // Whether a file is named like a recording list, and none of these reports would take its place.
 pub fn is_nobodys_list(name: Str, files: [Report]) -> Bool {

@@ -2,29 +2,19 @@
 import csv
 import unicode
 import ./cast
+import ./columns {
+  ListColumn, list_header, list_width, map_header, named_list_header, unknown_header, unused_header,
+}
 import ./file_paths
 import ./tables { AudioTables, Rows, Tables }
 
 pub data Report { name: Text, contents: Text }
 
 pub const map_name = "audio-map.csv"
-pub const map_header = "line,items,file,status,character,language,delivery,text\n"
-
 pub const unused_name = "unused-takes.csv"
-pub const unused_header = "file,reason,character,language,delivery,text\n"
-
-// A recording list starts with the take log's columns, so that its rows can be filled in and pasted
-// there. Excel needs the byte-order mark to show accents.
 pub const list_prefix = "record-"
-pub const list_header = "\u{feff}file,status,character,language,delivery,text,lines\n"
-
-pub const named_list_header =
-  "\u{feff}file,status,character,language,delivery,text,lines,save as,why\n"
-
-pub const new_takes_name = "new-takes.csv"  // It has a recording list's columns.
-
+pub const new_takes_name = "new-takes.csv"
 pub const unknown_name = "unknown-files.csv"
-pub const unknown_header = "file\n"
 
 pub fn render(tables: Tables) -> List<Report> {
   var reports: List<Report> = [
@@ -57,15 +47,16 @@ fn list_name(actor: Str) -> Text { "{list_prefix}{cast.slug(actor)}.csv" }
 fn for_programs(rows: Rows) -> Text { encode(csv.Writer.for_programs(',', line_ending: :lf), rows) }
 
 fn for_people(rows: Rows) -> Text {
-  encode(csv.Writer.for_people(',', List.filled(7, csv.ColumnFormat.words), line_ending: :lf), rows)
+  formats = List.filled(list_width, csv.ColumnFormat.words)
+  encode(csv.Writer.for_people(',', formats, line_ending: :lf), rows)
 }
 
 // The log reads a file's name just as it's written, so that cell can't have a spreadsheet's guard.
 fn for_the_log(rows: Rows) -> Text {
   var text = ""
   for row in rows {
-    text.add(for_programs([[safe_to_paste(row[0])]]).trim_suffix("\n"))
-    text.add(",{for_people([row[1..]])}")
+    text.add(for_programs([[safe_to_paste(row[Int(ListColumn.file)])]]).trim_suffix("\n"))
+    text.add(",{for_people([row[Int(ListColumn.status)..]])}")
   }
 
   text

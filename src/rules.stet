@@ -3,11 +3,13 @@
 import ./audio_folder { Entry }
 import ./cast { Cast }
 import ./clips { Clip, Cue, Take, Wording }
+import ./columns { ListColumn, MapColumn, UnusedColumn, map_width, named_list_width }
 import ./flat_map
 import ./matching { Plan }
 import ./pickup { Pickup }
 import ./tables {
-  Rows, Tables, are_named, asks_for, is_list_for, is_name_for, lists_in_order, plays, shows,
+  Rows, Tables, are_named, asks_for, has_list_width, is_list_for, is_name_for, lists_in_order,
+  plays, shows,
 }
 import ./take_files { is_there }
 import ./take_log { has_no_rejected_copy }
@@ -154,11 +156,14 @@ spec fn lists_no_clip_twice(tables: Tables) -> Bool {
 // Rule 6. Each take's file is either played or called unused, and no other file is called unused.
 spec fn tells_unused_from_played(tables: Tables, takes: [Take]) -> Bool {
   (every logged in takes {
-    (any row in tables.audio_map { row.get(2) == logged.file })
-      != (any row in tables.unused_takes { row.get(0) == logged.file })
+    (any row in tables.audio_map { row.get(Int(MapColumn.file)) == logged.file })
+      != (any row in tables.unused_takes { row.get(Int(UnusedColumn.file)) == logged.file })
   })
     and every row in tables.unused_takes {
-      any logged in takes { row.get(0) == logged.file and shows(row, 2, logged.wording) }
+      any logged in takes {
+        row.get(Int(UnusedColumn.file)) == logged.file
+          and shows(row, Int(UnusedColumn.character), logged.wording)
+      }
     }
 }
 
@@ -166,7 +171,9 @@ spec fn tells_unused_from_played(tables: Tables, takes: [Take]) -> Bool {
 // Any file that isn't logged has a code and number that the log doesn't have at all.
 pub spec fn plays_no_rejected_copy(tables: Tables, log: [Take]) -> Bool {
   every row in tables.audio_map {
-    row.size == 8 and (is_cleared(row[2], log) or has_unlogged_tag(row[2], log))
+    row.size == map_width
+      and (is_cleared(row[Int(MapColumn.file)], log)
+        or has_unlogged_tag(row[Int(MapColumn.file)], log))
   }
 }
 
@@ -182,7 +189,9 @@ spec fn has_unlogged_tag(file: Str, log: [Take]) -> Bool {
 
 // Rule 10. Each file in the map was seen in the audio folder, and wasn't empty.
 pub spec fn plays_only_what_is_there(tables: Tables, entries: [Entry]) -> Bool {
-  every row in tables.audio_map { row.size == 8 and is_there(row[2], entries) }
+  every row in tables.audio_map {
+    row.size == map_width and is_there(row[Int(MapColumn.file)], entries)
+  }
 }
 
 // Rules 1 to 3, as the app sees a flat map. Whichever take of that name was copied into its folder,
@@ -190,11 +199,11 @@ pub spec fn plays_only_what_is_there(tables: Tables, entries: [Entry]) -> Bool {
 spec fn plays_the_right_take_by_name(flat: Rows, cues: [Cue], takes: [Take]) -> Bool {
   every row in flat {
     any cue in cues {
-      shows(row, 4, cue.wording)
-        and row[0] == cue.line
-        and row[1] == cue.items
+      shows(row, Int(MapColumn.character), cue.wording)
+        and row[Int(MapColumn.line)] == cue.line
+        and row[Int(MapColumn.items)] == cue.items
         and every copied in takes {
-          if flat_map.is_name_of(row[2], copied.file) and not copied.is_missing {
+          if flat_map.is_name_of(row[Int(MapColumn.file)], copied.file) and not copied.is_missing {
             copied.clip == cue.clip and copied.status is not :rejected
           }
         }
@@ -211,9 +220,10 @@ pub spec fn offers_only_new_names(
 ) -> Bool {
   every _, rows in tables.recording_lists {
     every row in rows {
-      row.size == 9 and any cue in cues {
-        asks_for(row, cue)
-          and any tag: Tag { is_name_for(row[7], cue, tag) and is_new(tag, log, entries) }
+      row.size == named_list_width and any cue in cues {
+        asks_for(row, cue) and any tag: Tag {
+          is_name_for(row[Int(ListColumn.save_as)], cue, tag) and is_new(tag, log, entries)
+        }
       }
     }
   }
@@ -234,7 +244,13 @@ spec fn is_recorded(clip: Clip, takes: [Take]) -> Bool {
 spec fn lists(row: [Text], clip: Clip) -> Bool {
   opaque
 
-  if row.size is not 7 | 9 { return false }
-  wording = Wording { character: row[2], language: row[3], delivery: row[4], text: row[5] }
+  if not has_list_width(row) { return false }
+  wording = Wording {
+    character: row[Int(ListColumn.character)],
+    language: row[Int(ListColumn.language)],
+    delivery: row[Int(ListColumn.delivery)],
+    text: row[Int(ListColumn.text)],
+  }
+
   wording.reads_as(clip)
 }

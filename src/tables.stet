@@ -1,23 +1,23 @@
 // Lays a plan out as the rows of the reports, before they're written as CSV.
 import ./clips { Clip, Cue, Take, Wording }
+import ./columns {
+  ListColumn, MapColumn, UnusedColumn, list_width, map_width, named_list_width, unused_width,
+}
 import ./matching { Plan, Reason, Unused }
 import ./pickup { Pickup, has_code }
 import ./take_names { Tag }
 
 pub type Rows = List<List<Text>>
 
+// src/columns.stet says what's in each cell.
 pub data Tables {
-  audio_map: Rows,                   // line, items, file, status, and the line's wording
-  unused_takes: Rows,                // file, reason, and the take's wording
-  recording_lists: Map<Text, Rows>,  // by actor: two blanks, the wording, lines, [save as, why]
+  audio_map: Rows,
+  unused_takes: Rows,
+  recording_lists: Map<Text, Rows>,  // by actor
   audio: AudioTables?,               // only with --audio
 }
 
-pub data AudioTables {
-  new_takes: Rows,      // file, status, the wording, and the lines
-  unknown_files: Rows,  // file
-  missing_takes: Size,
-}
+pub data AudioTables { new_takes: Rows, unknown_files: Rows, missing_takes: Size }
 
 // An actor with nothing to record gets an empty list.
 pub fn Tables.of(plan: Plan, actors: [Text], pickup: Pickup? = none) -> Tables {
@@ -52,14 +52,14 @@ fn new_takes(plan: Plan, found: [Take]) -> Rows {
   }
 
   found.map(new => {
-    var row = list_row(cues_by_clip.get(new.clip) else panic("each found clip was added"))
-    row[0] = new.file
-    row[1] = new.status.name
-    row
+    cues = cues_by_clip.get(new.clip) else panic("each found clip was added")
+    list_row(cues, file: new.file, status: new.status.name)
   })
 }
 
-pub fn Tables.files_played(self) -> Size { Set.of(@audio_map.map(row => row[2][..])).size }
+pub fn Tables.files_played(self) -> Size {
+  Set.of(@audio_map.map(row => row[Int(MapColumn.file)][..])).size
+}
 
 pub fn Tables.clips_to_record(self) -> Int { @recording_lists.map((_, rows) => rows.size).sum() }
 
@@ -132,10 +132,11 @@ fn retakes(plan: Plan) -> Map<Clip, Reason> {
   reasons
 }
 
-fn list_row(cues: [Cue]) -> List<Text> {
-  claim cues.size > 0 and asks_for(result, cues[0])
+// The row for a clip that these cues need. On a recording list, it has no file or status yet.
+fn list_row(cues: [Cue], file: Str = "", status: Str = "") -> List<Text> {
+  claim cues.size > 0 and if file == "" and status == "" { asks_for(result, cues[0]) }
 
-  var cells: List<Text> = ["", ""]
+  var cells: List<Text> = [file, status]
   cells += cells_of(cues[0].wording)
   cells.push(Set.of(cues.map(cue => cue.line)).keys().join(" / "))
   cells
@@ -179,7 +180,7 @@ pub spec fn Tables.lay_out(self, plan: Plan, actors: [Text]) -> Bool {
     and every actor, rows in @recording_lists { is_list_for(actor, rows, plan) }
 }
 
-// Whether a row has this wording in the four cells from `at` on.
+// Whether a row has this wording in the four cells from `at` on, which is its character's column.
 pub spec fn shows(row: [Text], at: Int, wording: Wording) -> Bool {
   0 <= at <= row.size - 4
     and row[at] == wording.character
@@ -190,25 +191,32 @@ pub spec fn shows(row: [Text], at: Int, wording: Wording) -> Bool {
 
 // Whether a row of the map tells the app to play this take for this cue.
 pub spec fn plays(row: [Text], cue: Cue, logged: Take) -> Bool {
-  row.size == 8
-    and row[0] == cue.line
-    and row[1] == cue.items
-    and row[2] == logged.file
-    and row[3] == logged.status.name
-    and shows(row, 4, cue.wording)
+  row.size == map_width
+    and row[Int(MapColumn.line)] == cue.line
+    and row[Int(MapColumn.items)] == cue.items
+    and row[Int(MapColumn.file)] == logged.file
+    and row[Int(MapColumn.status)] == logged.status.name
+    and shows(row, Int(MapColumn.character), cue.wording)
 }
 
 // Whether a row of the unused takes is this one's.
 spec fn sets_aside(row: [Text], unused: Unused) -> Bool {
-  row.size == 6
-    and row[0] == unused.logged.file
-    and row[1] == unused.reason.label
-    and shows(row, 2, unused.logged.wording)
+  row.size == unused_width
+    and row[Int(UnusedColumn.file)] == unused.logged.file
+    and row[Int(UnusedColumn.reason)] == unused.reason.label
+    and shows(row, Int(UnusedColumn.character), unused.logged.wording)
+}
+
+pub spec fn has_list_width(row: [Text]) -> Bool {
+  row.size == list_width or row.size == named_list_width
 }
 
 // Whether a row of a recording list asks for this cue's wording, with no take logged in it.
 pub spec fn asks_for(row: [Text], cue: Cue) -> Bool {
-  row.size is 7 | 9 and row[0] == "" and row[1] == "" and shows(row, 2, cue.wording)
+  has_list_width(row)
+    and row[Int(ListColumn.file)] == ""
+    and row[Int(ListColumn.status)] == ""
+    and shows(row, Int(ListColumn.character), cue.wording)
 }
 
 // Whether the rows play each reused take, and nothing else.
@@ -249,9 +257,9 @@ pub spec fn lists_in_order(actor: Str, rows: Rows, plan: Plan, clips: [Clip]) ->
 // Whether each row has a name for the clip that it asks for, with a number that isn't used up.
 pub spec fn are_named(rows: Rows, plan: Plan, pickup: Pickup) -> Bool {
   every row in rows {
-    row.size == 9 and any _, waiting in plan.to_record {
+    row.size == named_list_width and any _, waiting in plan.to_record {
       asks_for(row, waiting[0]) and any tag: Tag {
-        is_name_for(row[7], waiting[0], tag) and not pickup.is_used_up(tag)
+        is_name_for(row[Int(ListColumn.save_as)], waiting[0], tag) and not pickup.is_used_up(tag)
       }
     }
   }
