@@ -120,12 +120,15 @@ claim before take_log.read(text, _) { last io.read_text returned whole and whole
 claim never uses files except [files.read, output.save]
 
 // Why a run stopped, with what to tell the user.
-type Failure = bad_sheet(List<Text>) | cant_start(Text) | cant_save(Text)
+type Failure =
+  | mistakes(List<Text>)  // in a sheet, or in the codes or names that come from the sheets
+  | refused(Text)         // an input that can't be read, or an --out that mustn't be replaced
+  | cant_save(Text)
 
 fn read_input(file: cli.File, out: cli.File) -> Text {
   // A report can be a valid input, as the map is a valid script, and saving would then destroy it.
   if output.holds(out.path(), file.path()) {
-    fail Failure.cant_start("{file.text()} is an input, so it can't be in --out")
+    fail Failure.refused("{file.text()} is an input, so it can't be in --out")
   }
 
   io.read_text(file.path())
@@ -136,16 +139,16 @@ fn read_sheet<T: Owned>(
   out: cli.File,
   parse: fn(Str) -> T fails sheets.Invalid,
 ) -> T {
-  text = read_input(file, out) catch io.Error(e) { fail Failure.cant_start("{e.unquoted()}") }
+  text = read_input(file, out) catch io.Error(e) { fail Failure.refused("{e.unquoted()}") }
   parse(text) catch invalid {
-    fail Failure.bad_sheet(invalid.problems.map(problem => "{file.text()}: {problem}"))
+    fail Failure.mistakes(invalid.problems.map(problem => "{file.text()}: {problem}"))
   }
 }
 
 fn pick_up(audio: cli.File, script_file: cli.File, cues: [Cue], log: [Take]) -> Pickup {
-  entries = audio_folder.list(audio.path()) catch e { fail Failure.cant_start("{e.unquoted()}") }
+  entries = audio_folder.list(audio.path()) catch e { fail Failure.refused("{e.unquoted()}") }
   Pickup.of(cues, log, entries) catch e {
-    fail Failure.bad_sheet([
+    fail Failure.mistakes([
       "{script_file.text()}: \"{e.first_text}\" and \"{e.second_text}\" have the same code, so reword one",
     ])
   }
@@ -153,7 +156,7 @@ fn pick_up(audio: cli.File, script_file: cli.File, cues: [Cue], log: [Take]) -> 
 
 fn flatten(take map: Rows, takes: [Take], pickup: Pickup?) -> Rows {
   flat_map.check_names(map, takes, pickup?.entries else []) catch unclear {
-    fail Failure.bad_sheet(unclear.problems.map(problem => "--flat: {problem}"))
+    fail Failure.mistakes(unclear.problems.map(problem => "--flat: {problem}"))
   }
 
   flat_map.without_folders(map)
@@ -162,11 +165,10 @@ fn flatten(take map: Rows, takes: [Take], pickup: Pickup?) -> Rows {
 fn save(out: cli.File, files: [reports.Report]) {
   output.save(out.path(), files) catch e {
     fail match e {
-      output.ForeignFile(file) if old_reports.is_nobodys_list(file.name, files) =>
-        Failure.cant_start(
-          "won't replace {out.text()}: \"{file.name}\" isn't the list of anyone in the cast, so move or delete it first"
-        )
-      output.ForeignFile(file) => Failure.cant_start(
+      output.ForeignFile(file) if old_reports.is_nobodys_list(file.name, files) => Failure.refused(
+        "won't replace {out.text()}: \"{file.name}\" isn't the list of anyone in the cast, so move or delete it first"
+      )
+      output.ForeignFile(file) => Failure.refused(
         "won't replace {out.text()}: \"{file.name}\" isn't a report or has been edited, so move it first"
       )
       io.Error(cause) => Failure.cant_save("{cause.unquoted()}")
@@ -217,8 +219,8 @@ fn main() -> u8 {
   options = cli.read<Options>(program) catch e { return cli.report(e) }
   run(options) catch failure {
     return match failure {
-      :bad_sheet(problems) => complain(1, problems)
-      :cant_start(message) => complain(2, [message])
+      :mistakes(problems) => complain(1, problems)
+      :refused(message) => complain(2, [message])
       :cant_save(message) => complain(3, ["couldn't save the reports: {message}"])
     }
   }

@@ -3,7 +3,7 @@ import ./clips { Clip, Cue, Status, Take }
 
 pub type Plan {
   pub readonly pairings: List<Pairing>,          // There's one for each cue, in the script's order.
-  pub readonly to_record: Map<Clip, List<Cue>>,  // Each missing clip has the cues that wait for it.
+  pub readonly to_record: Map<Clip, List<Cue>>,  // Each clip has the cues that wait for it.
   pub readonly unused: List<Unused>,
 }
   claim every clip, waiting in @to_record { waiting.size > 0 and waiting[0].clip == clip }
@@ -86,7 +86,7 @@ pub fn plan(cues: [Cue], takes: [Take]) -> Plan {
   }
 
   pairings = pair(cues, takes)
-  to_record = missing_clips(pairings)
+  to_record = clips_to_record(pairings)
   Plan { unused: unused_takes(takes, pairings, to_record), to_record, pairings }
 }
 
@@ -98,7 +98,7 @@ fn pair(cues: [Cue], takes: [Take]) -> List<Pairing> {
   })
 }
 
-fn missing_clips(pairings: [Pairing]) -> Map<Clip, List<Cue>> {
+fn clips_to_record(pairings: [Pairing]) -> Map<Clip, List<Cue>> {
   claim every pairing in pairings {
     pairing.reused is not none
       or (result.get(pairing.cue.clip) is some(waiting) and waiting.has(pairing.cue))
@@ -110,14 +110,14 @@ fn missing_clips(pairings: [Pairing]) -> Map<Clip, List<Cue>> {
     }
   }
 
-  var missing = Map<Clip, List<Cue>>()
+  var to_record = Map<Clip, List<Cue>>()
   for pairing in pairings {
     if pairing.reused is none {
-      missing.get_or_insert(pairing.cue.clip, []).push(pairing.cue)
+      to_record.get_or_insert(pairing.cue.clip, []).push(pairing.cue)
     }
   }
 
-  missing
+  to_record
 }
 
 spec fn is_played(file: Str, pairings: [Pairing]) -> Bool {

@@ -476,14 +476,15 @@ pub fn Model.list_rows(self, actor: Str) -> List<List<Text>> {
 pub fn Model.summary(self) -> Text {
   unused = @unused_rows().size
   reused = @takes().size - unused
-  missing = actors.sum(actor => @list_rows(actor).size)
-  var summary = "{counted(reused + missing, "clip")} needed: {reused} reused, {missing} to record\n"
+  to_record = actors.sum(actor => @list_rows(actor).size)
+  var summary =
+    "{counted(reused + to_record, "clip")} needed: {reused} reused, {to_record} to record\n"
   for actor in actors { summary.add("  {actor}: {@list_rows(actor).size}\n") }
   summary.add("{counted(unused, "take")} unused\n")
   if not @has_audio { return summary }
 
-  absent = @unused_rows().count(cells => cells[1] == "file is missing")
-  summary + "Audio: {@found().size} found, {absent} missing, {@unknown_rows().size} unknown\n"
+  missing = @unused_rows().count(cells => cells[1] == "file is missing")
+  summary + "Audio: {@found().size} found, {missing} missing, {@unknown_rows().size} unknown\n"
 }
 
 fn counted(count: Int, noun: Str) -> Text {

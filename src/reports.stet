@@ -77,10 +77,10 @@ fn encode(take writer: csv.Writer, rows: Rows) -> Text {
 
 pub fn summary(tables: Tables) -> Text {
   reused = tables.files_played()
-  missing = tables.clips_to_record()
-  needed = (reused + missing).with_noun("clip", "clips")
+  to_record = tables.clips_to_record()
+  needed = (reused + to_record).with_noun("clip", "clips")
   var lines: List<Text> = [
-    "{needed} needed: {reused.with_commas()} reused, {missing.with_commas()} to record",
+    "{needed} needed: {reused.with_commas()} reused, {to_record.with_commas()} to record",
   ]
 
   for actor, rows in tables.recording_lists { lines.push("  {actor}: {rows.size.with_commas()}") }

@@ -41,7 +41,7 @@ pub proof fn tables_keep_them(made: Tables, cues: [Cue], takes: [Take], voices: 
   // Each rule is proved by itself, so that a failure names the one that broke.
   prove plays_only_the_right_take(made, cues, takes)
   prove leaves_no_line_silent(made, cues, takes, voices)
-  prove lists_only_what_is_missing(made, cues, takes, voices)
+  prove lists_only_unrecorded_clips(made, cues, takes, voices)
   prove lists_no_clip_twice(made)
   prove tells_unused_from_played(made, takes)
 }
@@ -79,7 +79,7 @@ pub proof fn flat_map_keeps_them(flat: Rows, made: Tables, cues: [Cue], takes: [
 pub spec fn are_kept(tables: Tables, cues: [Cue], takes: [Take], voices: Cast) -> Bool {
   plays_only_the_right_take(tables, cues, takes)
     and leaves_no_line_silent(tables, cues, takes, voices)
-    and lists_only_what_is_missing(tables, cues, takes, voices)
+    and lists_only_unrecorded_clips(tables, cues, takes, voices)
     and lists_no_clip_twice(tables)
     and tells_unused_from_played(tables, takes)
 }
@@ -118,7 +118,7 @@ spec fn leaves_no_line_silent(tables: Tables, cues: [Cue], takes: [Take], voices
 }
 
 // Rule 4. An actor is asked only for a line of their own that has no usable take.
-spec fn lists_only_what_is_missing(
+spec fn lists_only_unrecorded_clips(
   tables: Tables,
   cues: [Cue],
   takes: [Take],

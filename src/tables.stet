@@ -237,12 +237,12 @@ pub spec fn are_unused_in(rows: Rows, plan: Plan) -> Bool {
   rows.size == plan.unused.size and every at, row in rows { sets_aside(row, plan.unused[at]) }
 }
 
-// Whether the rows and the actor's missing clips pair off, one to one.
+// Whether the rows and the actor's clips to record pair off, one to one.
 pub spec fn is_list_for(actor: Str, rows: Rows, plan: Plan) -> Bool {
   any clips: List<Clip> { lists_in_order(actor, rows, plan, clips) }
 }
 
-// Whether `clips` has each of the actor's missing clips once, and the rows ask for them in turn.
+// Whether `clips` has each of the actor's clips to record once, and the rows ask for them in turn.
 pub spec fn lists_in_order(actor: Str, rows: Rows, plan: Plan, clips: [Clip]) -> Bool {
   clips.size == rows.size
     and clips.all_distinct(clip => clip)

@@ -4,8 +4,9 @@ import ./file_paths { file_key, is_absolute }
 import ./sheets { Mistake }
 import ./take_names { Tag }
 
-// Returns the takes in the order they were logged. A file may be logged only once, or else one row
-// could approve the audio that another rejects.
+// Returns the takes in the order they were logged, but not always with the status that's written:
+// an unreviewed one comes back as rejected if a rejected row has its code and number. A file may be
+// logged only once, or else one row could approve the audio that another rejects.
 pub fn read(text: Str, has_audio_folder: Bool = false) -> List<Take> {
   // Each take has the clip that its wording reads as.
   claim if succeeds {

@@ -1,4 +1,4 @@
-// Shows that reading a recording list back gives each of the actor's missing clips once.
+// Shows that reading a recording list back gives each of the actor's clips to record once.
 part of rules
 
 spec fn is_read_back(actor: Str, rows: Rows, plan: Plan) -> Bool {
