@@ -20,6 +20,8 @@ import ./tables { Rows, Tables }
 import ./take_log
 import ./word_lists { WordLists }
 
+part main_claims
+
 const program = "still-to-record"
 
 // Matches a script with its recorded takes, and lists what each actor must record.
@@ -34,90 +36,6 @@ data Options {
 }
 
 Options is cli.Cli { audio as "--audio DIR", out as "--out DIR" }
-
-// Whatever is saved was rendered from the tables that were made, and only the map's paths may
-// differ.
-claim before output.save(_, files) {
-  last Tables.of(_, _, _) returned rows
-    and last reports.render(shown) returned rendered
-    and rendered == files
-    and identical(shown, Tables { ..rows, audio_map: shown.audio_map })
-    and if flatten never called {
-      shown.audio_map == rows.audio_map
-    } else {
-      flat_map.is_flat_copy(shown.audio_map, rows.audio_map)
-    }
-}
-
-// Those tables keep the rules, for the sheets that were read.
-claim before output.save(_, _) {
-  last Cast.read(_) returned voices
-    and last script.read(_, _, _, _) returned cues
-    and last take_log.read(_, _) returned log
-    and last Tables.of(_, _, _) returned rows
-    and if Pickup.of never called {
-      rules.are_kept(rows, cues, log, voices)
-    } else {
-      last Pickup.of(_, _, _) returned pickup and rules.are_kept(rows, cues, pickup.takes, voices)
-    }
-}
-
-// An unreviewed take is never played if the log rejects its code and number.
-claim before output.save(_, _) {
-  last take_log.read(_, _) returned log
-    and last Tables.of(_, _, _) returned rows
-    and rules.plays_no_rejected_copy(rows, log)
-}
-
-// With --audio, the map and the lists' names agree with the log and with what was in the folder.
-claim before output.save(_, _) {
-  Pickup.of never called
-    or (last script.read(_, _, _, _) returned cues
-      and last take_log.read(_, _) returned log
-      and last audio_folder.list(_) returned entries
-      and last Pickup.of(_, _, _) returned pickup
-      and last Tables.of(_, _, _) returned rows
-      and pickup.is_of(cues, log, entries)
-      and rules.plays_only_what_is_there(rows, entries)
-      and rules.offers_only_new_names(rows, cues, log, entries))
-}
-
-// With --flat, no name in the map is also that of a take that mustn't be played for it.
-claim before output.save(_, _) {
-  flatten never called
-    or (last take_log.read(_, _) returned log
-      and last Tables.of(_, _, _) returned rows
-      and if Pickup.of never called {
-        flat_map.has_clear_names(rows.audio_map, log)
-      } else {
-        last Pickup.of(_, _, _) returned pickup
-          and flat_map.has_clear_names(rows.audio_map, pickup.takes)
-      })
-}
-
-// With --flat and --audio, a name in the map belongs only to usable takes of its clip, among all of
-// the files that were in the folder.
-claim before output.save(_, _) {
-  flatten never called
-    or Pickup.of never called
-    or (last audio_folder.list(_) returned entries
-      and last Pickup.of(_, _, _) returned pickup
-      and last Tables.of(_, _, _) returned rows
-      and flat_map.names_only_usable_files(rows.audio_map, pickup.takes, entries))
-}
-
-// The last reports never give way to ones that are made from more than 1,000,000 lines.
-claim before output.save(_, _) {
-  last script.read(_, _, _, _) returned cues and cues.size <= 1_000_000
-}
-
-// Each sheet is parsed from the whole of the file that was just read.
-claim before Cast.read(text) { last io.read_text returned whole and whole == text }
-claim before WordLists.read(text) { last io.read_text returned whole and whole == text }
-claim before script.read(text, _, _, _) { last io.read_text returned whole and whole == text }
-claim before take_log.read(text, _) { last io.read_text returned whole and whole == text }
-
-claim never uses files except [files.read, output.save]
 
 // Why a run stopped, with what to tell the user.
 type Failure =
@@ -178,9 +96,6 @@ fn save(out: cli.File, files: [reports.Report]) {
 }
 
 fn run(options: Options) {
-  claim before output.save(_, _) { (options.audio is none) == (Pickup.of never called) }
-  claim before output.save(_, _) { options.flat == (flatten called) }
-
   out = options.out
   voices = read_sheet(options.cast, out, text => Cast.read(text))
   lists = if options.lists is some(file) {
@@ -227,3 +142,38 @@ fn main() -> u8 {
 
   0
 }
+
+// The rest of this file says what holds of every run. src/main_claims.stet defines its terms.
+
+// The folder is searched just with --audio, and the map's paths are cut just with --flat.
+claim before output.save(_, _) { has_audio() == (Pickup.of called) }
+claim before output.save(_, _) { is_flat() == (flatten called) }
+
+claim before output.save(_, files) { are_rendered_from_the_tables(files) }
+claim before output.save(_, _) { tables_keep_the_rules() }
+claim before output.save(_, _) { map_has_no_rejected_copy() }
+
+claim before output.save(_, _) {
+  if has_audio() { tables_agree_with_the_folder() }
+}
+
+claim before output.save(_, _) {
+  if is_flat() { names_are_clear_of_takes() }
+}
+
+claim before output.save(_, _) {
+  if is_flat() and has_audio() { names_are_clear_of_files() }
+}
+
+// The last reports never give way to ones that are made from more than 1,000,000 lines.
+claim before output.save(_, _) {
+  last script.read(_, _, _, _) returned cues and cues.size <= 1_000_000
+}
+
+// Each sheet is parsed from the whole of the file that was just read.
+claim before Cast.read(text) { last io.read_text returned whole and whole == text }
+claim before WordLists.read(text) { last io.read_text returned whole and whole == text }
+claim before script.read(text, _, _, _) { last io.read_text returned whole and whole == text }
+claim before take_log.read(text, _) { last io.read_text returned whole and whole == text }
+
+claim never uses files except [files.read, output.save]
